@@ -1,0 +1,27 @@
+# Notes
+
+## Open questions
+SPEC.md leaves these open. Each has the answer that the package gives today.
+
+- **May entries overlap within a column?** No, they're refused, and two of them are named. Putting
+  them side by side would make them narrower, and their measured heights would then be wrong.
+- **May an entry take no time?** No, it's refused. Its top and bottom would have to be level, so it
+  couldn't get its height.
+- **What are the "gaps"?** The least distance between two different start or end times, which is
+  `min_gap`. Back-to-back entries touch, since one ends at the time that the other starts. A caller
+  who wants space between them adds it to the measured heights.
+- **What is "closer to proportional"?** The stretch with the least room per minute gets as much as
+  it can, then the next does, and so on. Idle time counts like any other, so a night between two
+  days takes its share of the spare room.
+- **Is a long entry with little room a "squeezed stretch"?** No. Only time that's idle in every
+  column is reported.
+
+## Rules that must always hold
+1. Things that happen at the same time are level, in every column.
+2. A later time is always lower on the page.
+3. My text always fits: every entry gets at least its measured height.
+4. Nothing runs off the page, and no entry covers another.
+5. I'm only told that the page is too short when nothing could fit, and then I'm shown a chain of
+   my entries and gaps that adds up to more than the page.
+6. Spare room goes to the most squeezed time first. If a proportional scale fits, I get it.
+7. Going from a time to its position and back gives me the same time.
