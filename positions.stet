@@ -1,0 +1,48 @@
+// Finds positions for a grid's times that meet all of its needs.
+
+import ./grid { Grid, Need }
+
+// Returns each time's position when everything is as close to the top of the page as it can be.
+pub fn highest(grid: Grid) -> List<Int> {
+  claim is_highest(result, grid)
+
+  var positions = List.filled(grid.times.size, 0)
+  for at, need in grid.needs {
+    invariant positions.size == grid.times.size and meets(positions, grid.needs[..at])
+    invariant every position in positions { position >= 0 }
+    invariant every to, position in positions {
+      position == 0 or is_held_down(to, positions, grid.needs[..at])
+    }
+
+    positions[need.to] = max(positions[need.to], positions[need.from] + need.height)
+  }
+
+  positions
+}
+
+// The distance from the first position, which is 0, to the last.
+pub fn extent(positions: [Int]) -> Int { positions.last() else 0 }
+
+pub spec fn meets(positions: [Int], needs: [Need]) -> Bool {
+  every need in needs {
+    need.from < need.to < positions.size
+      and positions[need.from] + need.height <= positions[need.to]
+  }
+}
+
+pub spec fn is_highest(positions: [Int], grid: Grid) -> Bool {
+  positions.size == grid.times.size
+    and meets(positions, grid.needs)
+    and (every position in positions { position >= 0 })
+    and (positions.size == 0 or positions[0] == 0)
+    and every to in 1..positions.size { is_held_down(to, positions, grid.needs) }
+}
+
+// Whether some need keeps the time at index `to` from being any higher.
+pub spec fn is_held_down(to: Int, positions: [Int], needs: [Need]) -> Bool {
+  any need in needs {
+    need.to == to
+      and need.from < to < positions.size
+      and positions[need.from] + need.height == positions[to]
+  }
+}

@@ -1,0 +1,35 @@
+// Timetables for tests.
+import ./entries { Column, Entry }
+
+pub fn entry(start: Duration, end: Duration, height: Int) -> Entry { Entry { start, end, height } }
+
+pub fn column(entries: [Entry]) -> Column { Column { entries } }
+
+// A generated entry, which follows the one before it after a wait. The numbers are small, so that
+// columns often share times and needs often tie.
+pub data Slot { wait: Wait, length: Steps, height: Height }
+
+type Wait = Int where 0 <= it <= 4
+type Steps = Int where 1 <= it <= 9
+type Height = Int where 0 <= it <= 60
+
+pub type Plan = List<Track> where it.size <= 4
+type Track = List<Slot> where it.size <= 6
+
+// Every other column is listed backward, as entries may come in any order.
+pub fn columns_of(plan: Plan) -> List<Column> {
+  var columns = List<Column>()
+  for at, slots in plan {
+    var entries = List<Entry>(), end = -1h
+    for slot in slots {
+      start = end + 5m * slot.wait * slot.wait
+      end = start + 5m * slot.length
+      entries.push(entry(start, end, slot.height))
+    }
+
+    if at % 2 == 1 { entries.reverse() }
+    columns.push(column(entries))
+  }
+
+  columns
+}
