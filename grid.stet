@@ -45,11 +45,11 @@ pub fn Grid.new(columns: [Column], min_gap: Gap) -> Grid {
 
   listed = list_entries(columns)
   times = distinct_times(listed)
-  var needs = listed.map(item => entry_need(item, times))
-  gaps = List.filled_by(max(times.size - 1, 0), from => gap_need(from + 1, min_gap))
-  prove every to in 1..times.size { gaps[to - 1] == gap_need(to, min_gap) }
-  needs.append(gaps)
-  prove every to in 1..times.size { needs[listed.size + to - 1] == gap_need(to, min_gap) }
+
+  // The gaps go first, so that where an entry ties with one, a chain names the entry.
+  var needs = List.filled_by(max(times.size - 1, 0), from => gap_need(from + 1, min_gap))
+  needs.append(listed.map(item => entry_need(item, times)))
+  prove every to in 1..times.size { needs[to - 1] == gap_need(to, min_gap) }
   prove every to in 1..times.size { needs.has(gap_need(to, min_gap)) }
   needs.sort_by_int(need => need.to)
   Grid { times, needs }

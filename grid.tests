@@ -9,10 +9,10 @@ test "columns share their times, and each entry and gap becomes a need" {
 
   expect grid.times == [9h, 10h, 12h]
   expect grid.needs == [
-    Need { from: 0, to: 1, height: 50, entry: EntryId { column: 1, index: 0 } },
     Need { from: 0, to: 1, height: 2, entry: none },
-    Need { from: 1, to: 2, height: 30, entry: EntryId { column: 0, index: 0 } },
+    Need { from: 0, to: 1, height: 50, entry: EntryId { column: 1, index: 0 } },
     Need { from: 1, to: 2, height: 2, entry: none },
+    Need { from: 1, to: 2, height: 30, entry: EntryId { column: 0, index: 0 } },
   ]
 }
 

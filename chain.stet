@@ -1,0 +1,95 @@
+// Explains why a page is too short.
+
+import ./entries { Column, EntryId }
+import ./grid { Grid, Need, entry_at, is_boundary }
+import ./positions { extent, is_held_down, is_highest }
+
+// A span of time that needs some height, for an entry's text or, with no entry, for a gap.
+pub data Link { start: Duration, end: Duration, height: Int, entry: EntryId? }
+
+Link is Shown {
+  fn text(self) -> Text {
+    if @entry is some(id) { "{id} ({@height})" } else { "a gap ({@height})" }
+  }
+}
+
+// Each link of the chain starts when the one before it ends, so their heights add up, to `needed`.
+// That's the height of the shortest page that would do.
+pub data TooShort { page_height: Int, needed: Int, chain: List<Link> }
+
+TooShort is Shown {
+  fn text(self) -> Text {
+    links = @chain.map(link => "{link}").join(", ")
+    "the page's height is {@page_height}, but {@needed} is needed for {links}"
+  }
+}
+
+// Returns a chain that takes up the whole of the shortest page.
+pub fn longest(grid: Grid, highest: [Int]) -> List<Link> {
+  proved require is_highest(highest, grid)
+  claim is_joined(result) and result.sum(link => link.height) == extent(highest)
+  claim every link in result {
+    any need in grid.needs { is_link_for(link, need, grid.times) }
+  }
+
+  var chain = List<Link>()
+  if highest.is_empty() { return chain }
+
+  // This walks up from the last time, along needs that have no room to spare.
+  var to = highest.size - 1
+  for at, need in reverse grid.needs {
+    invariant 0 <= to < highest.size and (to == 0 or is_held_down(to, highest, grid.needs[..at]))
+    invariant chain.sum(link => link.height) + highest[to] == extent(highest)
+    invariant every i in 1..chain.size { chain[i].end == chain[i - 1].start }
+    invariant if chain.last() is some(link) { link.start == grid.times[to] }
+    invariant every link in chain {
+      any each in grid.needs { is_link_for(link, each, grid.times) }
+    }
+
+    if need.to == to and highest[need.from] + need.height == highest[to] {
+      chain.push(Link {
+        start: grid.times[need.from],
+        end: grid.times[to],
+        height: need.height,
+        entry: need.entry,
+      })
+
+      to = need.from
+    }
+  }
+
+  chain.reversed()
+}
+
+pub spec fn is_link_for(link: Link, need: Need, times: [Duration]) -> Bool {
+  times.get(need.from) == link.start
+    and times.get(need.to) == link.end
+    and link.height == need.height
+    and link.entry == need.entry
+}
+
+pub spec fn is_joined(chain: [Link]) -> Bool {
+  every i in 1..chain.size { chain[i - 1].end == chain[i].start }
+}
+
+// Whether a link is one of these entries, or the gap between two of their times.
+pub spec fn is_required(link: Link, columns: [Column], min_gap: Int) -> Bool {
+  id = link.entry
+    else return link.start < link.end
+      and link.height == min_gap
+      and is_boundary(link.start, columns)
+      and is_boundary(link.end, columns)
+
+  entry_at(columns, id) is some(entry)
+    and link.start == entry.start
+    and link.end == entry.end
+    and link.height == entry.height
+}
+
+// Whether the failure shows that these columns can't fit on its page.
+pub spec fn TooShort.is_justified(self, columns: [Column], min_gap: Int) -> Bool {
+  is_joined(@chain)
+    and (every link in @chain { is_required(link, columns, min_gap) })
+    and @chain.sum(link => link.height) == @needed
+    and @needed > @page_height
+}
