@@ -1,6 +1,6 @@
 // Finds positions for a grid's times that meet all of its needs.
 
-import ./grid { Grid, Need }
+import ./grid { Grid, Need, is_rising }
 
 // Returns each time's position when everything is as close to the top of the page as it can be.
 pub fn highest(grid: Grid) -> List<Int> {
@@ -15,6 +15,26 @@ pub fn highest(grid: Grid) -> List<Int> {
     }
 
     positions[need.to] = max(positions[need.to], positions[need.from] + need.height)
+  }
+
+  positions
+}
+
+// Returns positions that are on the page and meet every need, whatever was wished for. Wishes that
+// already do so are granted.
+pub fn settle(grid: Grid, highest: [Int], page_height: Int, wishes: [Int]) -> List<Int> {
+  proved require is_highest(highest, grid) and extent(highest) <= page_height
+  require wishes.size == highest.size
+  claim result.size == grid.times.size and meets(result, grid.needs)
+  claim every position in result { 0 <= position <= page_height }
+
+  var positions = List.filled_by(wishes.size, at => min(max(wishes[at], highest[at]), page_height))
+  proof needs_keep_order(grid, highest)
+  for at, need in reverse grid.needs {
+    invariant positions.size == highest.size and meets(positions, grid.needs[at..])
+    invariant every i in 0..positions.size { highest[i] <= positions[i] <= page_height }
+
+    positions[need.from] = min(positions[need.from], positions[need.to] - need.height)
   }
 
   positions
@@ -45,4 +65,12 @@ pub spec fn is_held_down(to: Int, positions: [Int], needs: [Need]) -> Bool {
       and need.from < to < positions.size
       and positions[need.from] + need.height == positions[to]
   }
+}
+
+// Since neighboring times have a gap between them, meeting the needs puts later times lower.
+pub proof fn needs_keep_order(grid: Grid, positions: [Int]) {
+  require positions.size == grid.times.size and meets(positions, grid.needs)
+  claim is_rising(positions)
+
+  prove every to in 1..positions.size { positions[to - 1] < positions[to] }
 }

@@ -3,9 +3,12 @@
 
 pub module
 
-import ./entries
+import ./axis { Axis }
+import ./chain
+import ./entries { is_well_formed }
 import ./grid { Grid }
 import ./positions
+import ./proportion
 
 pub type Length = entries.Length
 pub type Entry = entries.Entry
@@ -13,14 +16,80 @@ pub type Column = entries.Column
 pub type EntryId = entries.EntryId
 pub type BadEntry = entries.BadEntry
 pub type Gap = grid.Gap
+pub type Link = chain.Link
+pub type TooShort = chain.TooShort
 
 pub data Spacing {
   // The least distance between two different start or end times, in any columns.
   min_gap: Gap = 1,
+  // The distance from each column's right edge to the next one's left.
+  column_gap: Length = 0,
+}
+
+// The page's top left corner is at 0, 0, and `y` grows downward.
+pub data Rectangle { x: Int, y: Int, width: Int, height: Int }
+
+pub type Layout {
+  // `rectangles[c][i]` is where `columns[c].entries[i]` goes.
+  pub readonly rectangles: List<List<Rectangle>>,
+  axis: Axis,
+}
+
+// Places the entries on a page, with the first start at its top and the last end at its bottom.
+pub fn lay_out(columns: [Column], page_height: Length, spacing: Spacing = Spacing {}) -> Layout
+    fails BadEntry | TooShort {
+  claim (fails BadEntry) == any column in columns { not is_well_formed(column.entries) }
+  claim if fails TooShort(refusal) {
+    refusal.page_height == page_height and refusal.is_justified(columns, spacing.min_gap)
+  }
+
+  claim if succeeds { result.places(columns, page_height) }
+
+  entries.check_columns(columns)
+  times = Grid(columns, spacing.min_gap)
+  highest = positions.highest(times)
+  needed = positions.extent(highest)
+  if needed > page_height {
+    fail TooShort { page_height, needed, chain: chain.longest(times, highest) }
+  }
+
+  settled = positions.settle(times, highest, page_height, proportion.wishes(times, page_height))
+  proof positions.needs_keep_order(times, settled)
+  scale = Axis(times.times, settled)
+  Layout { rectangles: place_columns(columns, spacing.column_gap, scale), axis: scale }
+}
+
+fn place_columns(columns: [Column], column_gap: Length, scale: Axis) -> List<List<Rectangle>> {
+  var rectangles = List<List<Rectangle>>(), x = 0
+  for column in columns {
+    rectangles.push(column.entries.map(entry => {
+      y = scale.boundary_position(entry.start)
+      Rectangle { x, y, width: column.width, height: scale.boundary_position(entry.end) - y }
+    }))
+
+    x += column.width + column_gap
+  }
+
+  rectangles
 }
 
 // Returns the height of the shortest page that these columns fit on.
 pub fn min_height(columns: [Column], spacing: Spacing = Spacing {}) -> Int fails BadEntry {
   entries.check_columns(columns)
   positions.extent(positions.highest(Grid(columns, spacing.min_gap)))
+}
+
+// Whether every entry has a rectangle on the page, which is tall enough, and whose top and bottom
+// are where the axis has its start and end.
+pub spec fn Layout.places(self, columns: [Column], page_height: Int) -> Bool {
+  @rectangles.size == columns.size and every c, column in columns {
+    @rectangles[c].size == column.entries.size and every i, entry in column.entries {
+      rectangle = @rectangles[c][i]
+      rectangle.height >= entry.height
+        and 0 <= rectangle.y
+        and rectangle.y + rectangle.height <= page_height
+        and @axis.has_point(entry.start, rectangle.y)
+        and @axis.has_point(entry.end, rectangle.y + rectangle.height)
+    }
+  }
 }

@@ -24,3 +24,60 @@ test "the shortest page is the plain model's" (plan: Plan, min_gap: SmallGap) {
   columns = columns_of(plan)
   expect min_height(columns, Spacing { min_gap }) == model.shortest_page(columns, min_gap)
 }
+
+test "rectangles follow the order of the entries, and the widths of the columns" {
+  columns = [
+    Column { entries: [entry(10h, 11h, 10), entry(9h, 10h, 10)], width: 80 },
+    Column { entries: [], width: 20 },
+    Column { entries: [entry(9h + 30m, 11h, 10)], width: 50 },
+  ]
+
+  expect lay_out(columns, 200, Spacing { column_gap: 5 }).rectangles == [
+    [
+      Rectangle { x: 0, y: 100, width: 80, height: 100 },
+      Rectangle { x: 0, y: 0, width: 80, height: 100 },
+    ],
+    [],
+    [Rectangle { x: 110, y: 50, width: 50, height: 150 }],
+  ]
+}
+
+test "a page that's one unit too short is refused, with the chain that needs more" {
+  columns = [column([entry(9h, 9h + 5m, 60), entry(9h + 5m, 11h + 5m, 20)])]
+  expect lay_out(columns, 80).rectangles[0].map(rectangle => rectangle.height) == [60, 20]
+  expect lay_out(columns, 79) fails TooShort {
+    page_height: 79,
+    needed: 80,
+    chain: [Link { height: 60, .. }, Link { height: 20, .. }],
+  }
+}
+
+test "nothing fits on any page" {
+  expect lay_out([column([])], each(0, 100)).rectangles == [[]]
+}
+
+test "a layout keeps the rules" (plan: Plan, min_gap: SmallGap, spare: u8) {
+  columns = columns_of(plan)
+  page_height = model.shortest_page(columns, min_gap) + spare
+  layout = lay_out(columns, page_height, Spacing { min_gap })
+  var edges = List<(Duration, Int)>()
+  for c, track in columns {
+    for i, talk in track.entries {
+      rectangle = layout.rectangles[c][i]
+      expect rectangle.height >= talk.height
+      edges.push((talk.start, rectangle.y))
+      edges.push((talk.end, rectangle.y + rectangle.height))
+    }
+  }
+
+  for (time, y) in edges {
+    for (other_time, other_y) in edges {
+      if time == other_time { expect y == other_y }
+      if time < other_time { expect other_y - y >= min_gap }
+    }
+  }
+
+  if not edges.is_empty() {
+    expect edges.map(edge => edge.1).min() == 0 and edges.map(edge => edge.1).max() == page_height
+  }
+}
