@@ -1,6 +1,55 @@
 // The time axis that all the columns share.
 
+import ./entries { Length }
 import ./grid { index_of, is_rising }
+
+// No stretch has this many microseconds, so however squeezed it is, each has its own Position.
+const parts_per_unit = 1 << 62
+
+// A distance from the top of the page, with a fraction that's fine enough to tell any two times
+// apart. An F64's isn't. The greater of two is the lower on the page.
+pub type Position { pub readonly whole: Int, parts: Int } where 0 <= parts < parts_per_unit
+
+Position is Equal
+Position is Ordered
+
+pub fn Position.new(y: Int) -> Position { Position { whole: y, parts: 0 } }
+
+pub fn Position.to_float(self) -> F64 { F64(@whole) + F64(@parts) / F64(parts_per_unit) }
+
+// The time between two neighboring points of an axis, which passes at a steady rate.
+pub data Stretch { start: Duration, end: Duration, top: Length, bottom: Length }
+  where start < end and top < bottom
+
+fn Stretch.position_of(self, time: Duration) -> Position {
+  require @start <= time <= @end
+  claim @puts(time, result)
+  claim if @start < time < @end { Position(@top) < result < Position(@bottom) }
+
+  micros = i128(@end.micros() - @start.micros())
+  area = i128(time.micros() - @start.micros()) * (@bottom - @top)
+  Position { whole: @top + Int(area / micros), parts: Int(area % micros * parts_per_unit / micros) }
+}
+
+fn Stretch.time_at(self, position: Position) -> Duration {
+  require @top <= position.whole < @bottom
+  claim @start <= result <= @end
+  claim every time: Duration {
+    if @puts(time, position) { result == time }
+  }
+
+  micros = i128(@end.micros() - @start.micros())
+  area = micros * (position.whole - @top) + divide_up(micros * position.parts, parts_per_unit)
+  time = @start.micros() + Int(divide_up(area, @bottom - @top))
+  Duration.checked_from_micros(time) else panic("the time is inside the stretch")
+}
+
+fn divide_up(amount: i128, divisor: i128) -> i128 {
+  require amount >= 0 and divisor > 0
+  claim (result - 1) * divisor < amount <= result * divisor
+
+  (amount + divisor - 1) / divisor
+}
 
 // Each time at which an entry starts or ends, and its position.
 pub type Axis { pub readonly times: List<Duration>, pub readonly positions: List<Int> }
@@ -19,6 +68,85 @@ pub fn Axis.boundary_position(self, time: Duration) -> Int {
   claim every at in 0..@times.size { @times[at] != time or result == @positions[at] }
 
   @positions[index_of(@times, time)]
+}
+
+// Returns the stretch that starts at `times[at]`.
+pub fn Axis.stretch(self, at: Size) -> Stretch {
+  require at + 1 < @times.size
+
+  Stretch {
+    start: @times[at],
+    end: @times[at + 1],
+    top: @positions[at],
+    bottom: @positions[at + 1],
+  }
+}
+
+pub fn Axis.position_of(self, time: Duration) -> Position? {
+  claim (result is not none) == (@times.size > 0 and @times[0] <= time <= @times[@times.size - 1])
+  claim every at in 0..@times.size { @times[at] != time or result == Position(@positions[at]) }
+
+  next = @times.partition_point(other => other <= time)
+  if next == 0 { return none }
+  if @times[next - 1] == time { return Position(@positions[next - 1]) }
+  if next == @times.size { return none }
+  @stretch(next - 1).position_of(time)
+}
+
+// Returns the earliest time that isn't above this position.
+pub fn Axis.time_at(self, position: Position) -> Duration? {
+  next = @positions.partition_point(y => y <= position.whole)
+  if next == 0 { return none }
+  if Position(@positions[next - 1]) == position { return @times[next - 1] }
+  if next == @times.size { return none }
+  @stretch(next - 1).time_at(position)
+}
+
+pub proof fn Axis.keeps_order(self, earlier: Duration, later: Duration) {
+  require earlier < later
+  claim if @position_of(earlier) is some(above) and @position_of(later) is some(below) {
+    above < below
+  }
+
+  next = @times.partition_point(other => other <= earlier)
+  if 0 < next < @times.size and later < @times[next] {
+    @stretch(next - 1).keeps_order(earlier, later)
+  }
+}
+
+proof fn Stretch.keeps_order(self, earlier: Duration, later: Duration) {
+  require @start <= earlier < later <= @end
+  claim @position_of(earlier) < @position_of(later)
+
+  height = @bottom - @top
+  micros = @end.micros() - @start.micros()
+  above = (earlier.micros() - @start.micros()) * height
+  below = (later.micros() - @start.micros()) * height
+  prove below > above
+  quotients_differ(
+    above * parts_per_unit,
+    below * parts_per_unit,
+    micros,
+    @position_of(earlier).in_parts() - @top * parts_per_unit,
+    @position_of(later).in_parts() - @top * parts_per_unit,
+  )
+}
+
+// Numbers that are at least a divisor apart have different quotients.
+proof fn quotients_differ(small: Int, large: Int, divisor: Int, of_small: Int, of_large: Int) {
+  require divisor > 0 and large - small >= divisor
+  require of_small * divisor <= small and large < (of_large + 1) * divisor
+  claim of_small < of_large
+}
+
+spec fn Position.in_parts(self) -> Int { @whole * parts_per_unit + @parts }
+
+// Whether a time is as far down the stretch as it is through it, rounded down to a whole part.
+spec fn Stretch.puts(self, time: Duration, position: Position) -> Bool {
+  micros = @end.micros() - @start.micros()
+  depth = position.in_parts() - @top * parts_per_unit
+  exact = (time.micros() - @start.micros()) * (@bottom - @top) * parts_per_unit
+  depth * micros <= exact < (depth + 1) * micros
 }
 
 pub spec fn Axis.has_point(self, time: Duration, y: Int) -> Bool {

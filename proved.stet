@@ -1,7 +1,8 @@
 // This file is only here for its proofs, and the package's users can't import it.
 import ./chain { Link, TooShort, is_joined }
-import ./entries { Column }
+import ./entries { Column, is_well_formed }
 import ./grid { is_boundary }
+import ./timetable { Layout, Position }
 
 // Whether a way of placing times gives every entry its height and keeps every gap.
 pub spec fn leaves_room(place: fn(Duration) -> Int, columns: [Column], min_gap: Int) -> Bool {
@@ -41,4 +42,33 @@ proof fn heights_add_up(chain: [Link], place: fn(Duration) -> Int) {
   claim place(chain[chain.size - 1].end) - place(chain[0].start) >= chain.sum(link => link.height)
 
   if chain.size > 1 { heights_add_up(chain[..chain.size - 1], place) }
+}
+
+pub proof fn time_comes_back(layout: Layout, time: Duration) {
+  claim if layout.position_of(time) is some(position) { layout.time_at(position) == time }
+}
+
+// The rectangles agree with the mapping, so equal times are level in every column.
+pub proof fn edges_are_on_the_axis(
+  layout: Layout,
+  columns: [Column],
+  page_height: Int,
+  c: Size,
+  i: Size,
+) {
+  require layout.places(columns, page_height) and c < columns.size and i < columns[c].entries.size
+
+  spec entry = columns[c].entries[i]
+  spec rectangle = layout.rectangles[c][i]
+  claim layout.position_of(entry.start) == Position(rectangle.y)
+  claim layout.position_of(entry.end) == Position(rectangle.y + rectangle.height)
+}
+
+pub proof fn nothing_is_covered(layout: Layout, columns: [Column], page_height: Int, c: Size) {
+  require layout.places(columns, page_height)
+    and c < columns.size
+    and is_well_formed(columns[c].entries)
+  claim every i, a in layout.rectangles[c] {
+    every j, b in layout.rectangles[c] { i == j or a.y + a.height <= b.y or b.y + b.height <= a.y }
+  }
 }

@@ -16,6 +16,7 @@ pub type Column = entries.Column
 pub type EntryId = entries.EntryId
 pub type BadEntry = entries.BadEntry
 pub type Gap = grid.Gap
+pub type Position = axis.Position
 pub type Link = chain.Link
 pub type TooShort = chain.TooShort
 
@@ -59,6 +60,13 @@ pub fn lay_out(columns: [Column], page_height: Length, spacing: Spacing = Spacin
   Layout { rectangles: place_columns(columns, spacing.column_gap, scale), axis: scale }
 }
 
+// Returns where a time is on the page, or none if it's before the first start or after the last
+// end.
+pub fn Layout.position_of(self, time: Duration) -> Position? { @axis.position_of(time) }
+
+// Returns the time at a position, rounded up to a microsecond, or none if it's off the axis.
+pub fn Layout.time_at(self, position: Position) -> Duration? { @axis.time_at(position) }
+
 fn place_columns(columns: [Column], column_gap: Length, scale: Axis) -> List<List<Rectangle>> {
   var rectangles = List<List<Rectangle>>(), x = 0
   for column in columns {
@@ -79,17 +87,27 @@ pub fn min_height(columns: [Column], spacing: Spacing = Spacing {}) -> Int fails
   positions.extent(positions.highest(Grid(columns, spacing.min_gap)))
 }
 
+pub proof fn later_is_lower(layout: Layout, earlier: Duration, later: Duration) {
+  require earlier < later
+  claim if layout.position_of(earlier) is some(above) and layout.position_of(later) is some(below) {
+    above < below
+  }
+
+  layout.axis.keeps_order(earlier, later)
+}
+
 // Whether every entry has a rectangle on the page, which is tall enough, and whose top and bottom
-// are where the axis has its start and end.
+// are the positions of its start and end.
 pub spec fn Layout.places(self, columns: [Column], page_height: Int) -> Bool {
   @rectangles.size == columns.size and every c, column in columns {
     @rectangles[c].size == column.entries.size and every i, entry in column.entries {
-      rectangle = @rectangles[c][i]
-      rectangle.height >= entry.height
-        and 0 <= rectangle.y
-        and rectangle.y + rectangle.height <= page_height
-        and @axis.has_point(entry.start, rectangle.y)
-        and @axis.has_point(entry.end, rectangle.y + rectangle.height)
+      top = @rectangles[c][i].y
+      bottom = top + @rectangles[c][i].height
+      bottom - top >= entry.height
+        and 0 <= top
+        and bottom <= page_height
+        and @axis.has_point(entry.start, top)
+        and @axis.has_point(entry.end, bottom)
     }
   }
 }
