@@ -40,15 +40,17 @@ fn Stretch.time_at(self, position: Position) -> Duration {
 
   micros = i128(@end.micros() - @start.micros())
   area = micros * (position.whole - @top) + divide_up(micros * position.parts, parts_per_unit)
-  time = @start.micros() + Int(divide_up(area, @bottom - @top))
-  Duration.checked_from_micros(time) else panic("the time is inside the stretch")
+  prove area <= micros * (@bottom - @top)
+  elapsed = divide_up(area, @bottom - @top)
+  prove 0 <= elapsed <= micros
+  Duration.checked_from_micros(@start.micros() + Int(elapsed)) else never
 }
 
 fn divide_up(amount: i128, divisor: i128) -> i128 {
   require amount >= 0 and divisor > 0
   claim (result - 1) * divisor < amount <= result * divisor
 
-  (amount + divisor - 1) / divisor
+  amount / divisor + if amount % divisor == 0 { 0 } else { 1 }
 }
 
 // Each time at which an entry starts or ends, and its position.
@@ -83,6 +85,7 @@ pub fn Axis.stretch(self, at: Size) -> Stretch {
 }
 
 pub fn Axis.position_of(self, time: Duration) -> Position? {
+  claim never panics
   claim (result is not none) == (@times.size > 0 and @times[0] <= time <= @times[@times.size - 1])
   claim every at in 0..@times.size { @times[at] != time or result == Position(@positions[at]) }
 
@@ -95,6 +98,11 @@ pub fn Axis.position_of(self, time: Duration) -> Position? {
 
 // Returns the earliest time that isn't above this position.
 pub fn Axis.time_at(self, position: Position) -> Duration? {
+  claim never panics
+  claim (result is not none)
+    == (@times.size > 0
+      and Position(@positions[0]) <= position <= Position(@positions[@times.size - 1]))
+
   next = @positions.partition_point(y => y <= position.whole)
   if next == 0 { return none }
   if Position(@positions[next - 1]) == position { return @times[next - 1] }

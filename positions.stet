@@ -27,12 +27,16 @@ pub fn settle(grid: Grid, highest: [Int], page_height: Int, wishes: [Int]) -> Li
   require wishes.size == highest.size
   claim result.size == grid.times.size and meets(result, grid.needs)
   claim every position in result { 0 <= position <= page_height }
+  spec is_fair = meets(wishes, grid.needs)
+    and every at, wish in wishes { highest[at] <= wish <= page_height }
+  claim if is_fair { result == wishes }
 
   var positions = List.filled_by(wishes.size, at => min(max(wishes[at], highest[at]), page_height))
   proof needs_keep_order(grid, highest)
   for at, need in reverse grid.needs {
     invariant positions.size == highest.size and meets(positions, grid.needs[at..])
     invariant every i in 0..positions.size { highest[i] <= positions[i] <= page_height }
+    invariant if is_fair { positions == wishes }
 
     positions[need.from] = min(positions[need.from], positions[need.to] - need.height)
   }

@@ -1,21 +1,26 @@
 // This file is only here for its proofs, and the package's users can't import it.
 import ./chain { Link, TooShort, is_joined }
 import ./entries { Column, is_well_formed }
-import ./grid { is_boundary }
 import ./timetable { Layout, Position }
 
-// Whether a way of placing times gives every entry its height and keeps every gap.
-pub spec fn leaves_room(place: fn(Duration) -> Int, columns: [Column], min_gap: Int) -> Bool {
+// Whether a position for each start and end gives every entry its height, and keeps every gap.
+pub spec fn leaves_room(place: Map<Duration, Int>, columns: [Column], min_gap: Int) -> Bool {
   (every column in columns {
-    every entry in column.entries { place(entry.end) - place(entry.start) >= entry.height }
+    every entry in column.entries {
+      place.has(entry.start)
+        and place.has(entry.end)
+        and distance(place, entry.start, entry.end) >= entry.height
+    }
   })
-    and every earlier: Duration {
-      every later: Duration {
-        if earlier < later and is_boundary(earlier, columns) and is_boundary(later, columns) {
-          place(later) - place(earlier) >= min_gap
-        }
+    and every earlier, _ in place {
+      every later, _ in place {
+        earlier >= later or distance(place, earlier, later) >= min_gap
       }
     }
+}
+
+pub spec fn distance(place: Map<Duration, Int>, start: Duration, end: Duration) -> Int {
+  (place.get(end) else 0) - (place.get(start) else 0)
 }
 
 // When a page is called too short, no other way of placing the times could have fitted on it.
@@ -23,23 +28,26 @@ pub proof fn nothing_else_fits(
   refusal: TooShort,
   columns: [Column],
   min_gap: Int,
-  place: fn(Duration) -> Int,
+  place: Map<Duration, Int>,
 ) {
   require refusal.is_justified(columns, min_gap) and refusal.page_height >= 0
   require leaves_room(place, columns, min_gap)
   claim refusal.chain.first() is some(first)
     and refusal.chain.last() is some(last)
-    and place(last.end) - place(first.start) > refusal.page_height
+    and place.has(first.start)
+    and place.has(last.end)
+    and distance(place, first.start, last.end) > refusal.page_height
 
-  prove every link in refusal.chain { place(link.end) - place(link.start) >= link.height }
+  prove every link in refusal.chain { place.has(link.start) and place.has(link.end) }
+  prove every link in refusal.chain { distance(place, link.start, link.end) >= link.height }
 
   heights_add_up(refusal.chain, place)
 }
 
-proof fn heights_add_up(chain: [Link], place: fn(Duration) -> Int) {
+proof fn heights_add_up(chain: [Link], place: Map<Duration, Int>) {
   require chain.size > 0 and is_joined(chain)
-  require every link in chain { place(link.end) - place(link.start) >= link.height }
-  claim place(chain[chain.size - 1].end) - place(chain[0].start) >= chain.sum(link => link.height)
+  require every link in chain { distance(place, link.start, link.end) >= link.height }
+  claim distance(place, chain[0].start, chain[chain.size - 1].end) >= chain.sum(link => link.height)
 
   if chain.size > 1 { heights_add_up(chain[..chain.size - 1], place) }
 }
