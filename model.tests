@@ -28,3 +28,69 @@ pub fn shortest_page(columns: [Column], min_gap: Int) -> Int {
 
   y.values().max() else 0
 }
+
+// Says that `y[to] - y[from] >= distance`.
+data Rule { from: Int, to: Int, distance: F64 }
+
+// Returns the exact positions at which the smallest scale of any stretch is as large as it can be,
+// then the next smallest, and so on.
+pub fn fairest_positions(columns: [Column], min_gap: Int, page_height: Int) -> List<F64> {
+  times = times_in(columns)
+  if times.is_empty() { return [] }
+
+  last = times.size - 1
+  var rules: List<Rule> = [Rule { from: last, to: 0, distance: -F64(page_height) }]
+  for at in 0..last {
+    rules.push(Rule { from: at, to: at + 1, distance: F64(min_gap) })
+  }
+
+  for column in columns {
+    for entry in column.entries {
+      from = times.find(entry.start) else panic("no start")
+      to = times.find(entry.end) else panic("no end")
+      rules.push(Rule { from, to, distance: F64(entry.height) })
+    }
+  }
+
+  hours = List.filled_by(last, at => (times[at + 1] - times[at]).float_seconds() / 3600.0)
+  var open = List.filled_by(last, at => at)
+  while not open.is_empty() {
+    var fits = 0.0, too_large = F64(page_height) * 100.0
+    for _ in 0..55 {
+      scale = (fits + too_large) / 2.0
+      trial = rules + open.map(at => stretch_rule(at, hours[at] * scale))
+      if solve(trial, times.size) is none { too_large = scale } else { fits = scale }
+    }
+
+    // A stretch is finished if it can't grow without taking another below that scale.
+    all_at_scale = rules + open.map(at => stretch_rule(at, hours[at] * fits))
+    finished = open.filter(at => {
+      solve(all_at_scale + [stretch_rule(at, hours[at] * fits + 1e-6)], times.size) is none
+    })
+
+    for at in finished { rules.push(stretch_rule(at, hours[at] * fits - 1e-10)) }
+    open.retain(at => not finished.has(at))
+  }
+
+  solve(rules, times.size) else panic("the page is too short")
+}
+
+fn stretch_rule(at: Int, distance: F64) -> Rule { Rule { from: at, to: at + 1, distance } }
+
+// Moves positions down until they keep the rules. If the first has to move, they never will.
+fn solve(rules: [Rule], count: Int) -> List<F64>? {
+  var y = List.filled(count, 0.0), has_moved = true
+  while has_moved {
+    has_moved = false
+    for rule in rules {
+      if y[rule.from] + rule.distance > y[rule.to] {
+        y[rule.to] = y[rule.from] + rule.distance
+        has_moved = true
+      }
+    }
+
+    if y[0] > 0.0 { return none }
+  }
+
+  y
+}

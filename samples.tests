@@ -9,6 +9,8 @@ pub fn column(entries: [Entry]) -> Column { Column { entries } }
 // columns often share times and needs often tie.
 pub data Slot { wait: Wait, length: Steps, height: Height }
 
+pub type SmallGap = Int where 1 <= it <= 8
+
 type Wait = Int where 0 <= it <= 4
 type Steps = Int where 1 <= it <= 9
 type Height = Int where 0 <= it <= 60

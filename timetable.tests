@@ -1,7 +1,5 @@
 import ./model
-import ./samples { Plan, column, columns_of, entry }
-
-type SmallGap = Int where 1 <= it <= 8
+import ./samples { Plan, SmallGap, column, columns_of, entry }
 
 test "simultaneous entries share their room, and successive ones add up" {
   left = column([entry(9h, 10h, 40), entry(10h, 11h, 10)])
@@ -80,4 +78,38 @@ test "a layout keeps the rules" (plan: Plan, min_gap: SmallGap, spare: u8) {
   if not edges.is_empty() {
     expect edges.map(edge => edge.1).min() == 0 and edges.map(edge => edge.1).max() == page_height
   }
+}
+
+test "a proportional scale is used whenever it fits" (plan: Plan, per_minute: SmallGap) {
+  var columns = columns_of(plan)
+  for edit track in columns {
+    for edit talk in track.entries {
+      talk.height = min(talk.height, (talk.end - talk.start) / 1m * per_minute)
+    }
+  }
+
+  [first, .., last] = model.times_in(columns) else return
+  layout = lay_out(columns, (last - first) / 1m * per_minute)
+  for minute in 0..=(last - first) / 1m {
+    expect layout.position_of(first + 1m * minute) == Position(minute * per_minute)
+  }
+}
+
+// Here the lengths and times are as extreme as their types allow.
+test "any page that's tall enough is filled exactly" (
+  tracks: List<List<(Duration, u32)>>,
+  spare: u32,
+) {
+  columns = tracks.map(track => {
+    var points = track.sorted()
+    points.dedup_by(point => point.0)
+    pairs = List.filled_by(points.size / 2, at => (points[2 * at], points[2 * at + 1]))
+    column(pairs.map(((from, to)) => entry(from.0, to.0, from.1 / 64)))
+  })
+
+  [first, .., last] = model.times_in(columns) else return
+  page_height = Length.of(min_height(columns) + spare / 2) else return
+  layout = lay_out(columns, page_height)
+  expect layout.position_of(first) == Position(0)
+  expect layout.position_of(last) == Position(page_height)
 }
