@@ -9,6 +9,7 @@ import ./entries { is_well_formed }
 import ./grid { Grid }
 import ./positions
 import ./proportion
+import ./squeezed
 
 pub type Length = entries.Length
 pub type Entry = entries.Entry
@@ -17,6 +18,7 @@ pub type EntryId = entries.EntryId
 pub type BadEntry = entries.BadEntry
 pub type Gap = grid.Gap
 pub type Position = axis.Position
+pub type Stretch = axis.Stretch
 pub type Link = chain.Link
 pub type TooShort = chain.TooShort
 
@@ -33,6 +35,9 @@ pub data Rectangle { x: Int, y: Int, width: Int, height: Int }
 pub type Layout {
   // `rectangles[c][i]` is where `columns[c].entries[i]` goes.
   pub readonly rectangles: List<List<Rectangle>>,
+  // The stretches, from the top down, in which no column has an entry and that have less room than
+  // a proportional scale would give them.
+  pub readonly squeezed: List<Stretch>,
   axis: Axis,
 }
 
@@ -57,7 +62,11 @@ pub fn lay_out(columns: [Column], page_height: Length, spacing: Spacing = Spacin
   settled = positions.settle(times, highest, page_height, proportion.wishes(times, page_height))
   proof positions.needs_keep_order(times, settled)
   scale = Axis(times.times, settled)
-  Layout { rectangles: place_columns(columns, spacing.column_gap, scale), axis: scale }
+  Layout {
+    rectangles: place_columns(columns, spacing.column_gap, scale),
+    squeezed: squeezed.find(times, scale),
+    axis: scale,
+  }
 }
 
 // Returns where a time is on the page, or none if it's before the first start or after the last
@@ -68,8 +77,14 @@ pub fn Layout.position_of(self, time: Duration) -> Position? { @axis.position_of
 pub fn Layout.time_at(self, position: Position) -> Duration? { @axis.time_at(position) }
 
 fn place_columns(columns: [Column], column_gap: Length, scale: Axis) -> List<List<Rectangle>> {
+  claim result.size == columns.size
+  claim every c, column in columns { follows_axis(result[c], column.entries, scale) }
+
   var rectangles = List<List<Rectangle>>(), x = 0
-  for column in columns {
+  for at, column in columns {
+    invariant rectangles.size == at
+    invariant every c in 0..at { follows_axis(rectangles[c], columns[c].entries, scale) }
+
     rectangles.push(column.entries.map(entry => {
       y = scale.boundary_position(entry.start)
       Rectangle { x, y, width: column.width, height: scale.boundary_position(entry.end) - y }
@@ -108,6 +123,15 @@ pub spec fn Layout.places(self, columns: [Column], page_height: Int) -> Bool {
         and bottom <= page_height
         and @axis.has_point(entry.start, top)
         and @axis.has_point(entry.end, bottom)
+    }
+  }
+}
+
+spec fn follows_axis(rectangles: [Rectangle], listed: [Entry], scale: Axis) -> Bool {
+  rectangles.size == listed.size and every i, entry in listed {
+    every at, time in scale.times {
+      (time != entry.start or rectangles[i].y == scale.positions[at])
+        and (time != entry.end or rectangles[i].y + rectangles[i].height == scale.positions[at])
     }
   }
 }

@@ -90,6 +90,7 @@ test "a proportional scale is used whenever it fits" (plan: Plan, per_minute: Sm
 
   [first, .., last] = model.times_in(columns) else return
   layout = lay_out(columns, (last - first) / 1m * per_minute)
+  expect layout.squeezed.is_empty()
   for minute in 0..=(last - first) / 1m {
     expect layout.position_of(first + 1m * minute) == Position(minute * per_minute)
   }
@@ -112,4 +113,34 @@ test "any page that's tall enough is filled exactly" (
   layout = lay_out(columns, page_height)
   expect layout.position_of(first) == Position(0)
   expect layout.position_of(last) == Position(page_height)
+}
+
+test "a break is reported as squeezed until it has its share of the page" {
+  day = [column([entry(9h, 10h, 100), entry(13h, 14h, 100)])]
+  expect lay_out(day, 230).squeezed == [Stretch { start: 10h, end: 13h, top: 100, bottom: 130 }]
+  expect lay_out(day, 497).squeezed == [Stretch { start: 10h, end: 13h, top: 100, bottom: 397 }]
+  expect lay_out(day, each(499, 500, 501, 502, 503)).squeezed.is_empty()
+}
+
+test "a break isn't idle while another column is busy" {
+  day = [column([entry(9h, 10h, 100), entry(13h, 14h, 100)]), column([entry(9h, 12h, 0)])]
+  expect lay_out(day, 230).squeezed == [Stretch { start: 12h, end: 13h, top: 120, bottom: 130 }]
+}
+
+test "the squeezed stretches are the idle ones that lack their share" (plan: Plan, spare: u8) {
+  columns = columns_of(plan)
+  times = model.times_in(columns)
+  page_height = model.shortest_page(columns, 1) + spare
+  layout = lay_out(columns, page_height)
+  var expected = List<Stretch>()
+  for at in 1..times.size {
+    (start, end) = (times[at - 1], times[at])
+    top = layout.position_of(start)?.whole else panic("no top")
+    bottom = layout.position_of(end)?.whole else panic("no bottom")
+    is_busy = columns.any(track => track.entries.any(talk => talk.start < end and start < talk.end))
+    share = (end - start) * page_height / (times[times.size - 1] - times[0])
+    if not is_busy and bottom - top < share { expected.push(Stretch { start, end, top, bottom }) }
+  }
+
+  expect layout.squeezed == expected
 }
