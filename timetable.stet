@@ -7,6 +7,7 @@ import ./axis { Axis }
 import ./chain
 import ./entries { is_well_formed }
 import ./grid { Grid }
+import ./marks
 import ./positions
 import ./proportion
 import ./squeezed
@@ -19,6 +20,7 @@ pub type BadEntry = entries.BadEntry
 pub type Gap = grid.Gap
 pub type Position = axis.Position
 pub type Stretch = axis.Stretch
+pub type HourMark = marks.HourMark
 pub type Link = chain.Link
 pub type TooShort = chain.TooShort
 
@@ -75,6 +77,13 @@ pub fn Layout.position_of(self, time: Duration) -> Position? { @axis.position_of
 
 // Returns the time at a position, rounded up to a microsecond, or none if it's off the axis.
 pub fn Layout.time_at(self, position: Position) -> Duration? { @axis.time_at(position) }
+
+// Returns the whole hours on the axis, from the top down. To keep labels from colliding, pass their
+// height as `min_spacing`, and the hours that would be closer than that to another mark are left
+// out.
+pub fn Layout.hour_marks(self, min_spacing: Length = 0) -> List<HourMark> {
+  marks.hour_marks(@axis, min_spacing)
+}
 
 fn place_columns(columns: [Column], column_gap: Length, scale: Axis) -> List<List<Rectangle>> {
   claim result.size == columns.size

@@ -50,8 +50,9 @@ test "a page that's one unit too short is refused, with the chain that needs mor
   }
 }
 
-test "nothing fits on any page" {
-  expect lay_out([column([])], each(0, 100)).rectangles == [[]]
+test "a timetable with no entries fits on any page" {
+  layout = lay_out([column([])], each(0, 100))
+  expect layout.rectangles == [[]] and layout.squeezed.is_empty() and layout.hour_marks().is_empty()
 }
 
 test "a layout keeps the rules" (plan: Plan, min_gap: SmallGap, spare: u8) {

@@ -1,0 +1,53 @@
+fn hours_and_rows(scale: Axis, min_spacing: Length) -> List<(Int, Int)> {
+  hour_marks(scale, min_spacing).map(mark => (mark.time / 1h, mark.position.whole))
+}
+
+test "every whole hour on the axis is marked, before midnight too" {
+  scale = Axis([-90m, 0s, 2h], [0, 90, 100])
+  expect hours_and_rows(scale, 0) == [(-1, 30), (0, 90), (1, 95), (2, 100)]
+}
+
+test "an axis may have no whole hour" {
+  expect hour_marks(each(Axis([], []), Axis([9h + 1us, 10h - 1us], [0, 50])), 0).is_empty()
+}
+
+test "a squeezed night doesn't crowd out the hour at which the day begins" {
+  scale = Axis([16h, 17h, 33h, 34h], [0, 50, 82, 132])
+  expect hours_and_rows(scale, 10) == [(16, 0), (17, 50), (22, 60), (27, 70), (33, 82), (34, 132)]
+}
+
+test "the work depends on the marks that fit, and not on the hours" {
+  limit = (1 << 60) * 1us
+  expect hour_marks(Axis([-limit, limit], [0, 1000]), 100).size == 10
+}
+
+type Spacing = Int where 0 <= it <= 30
+
+test "an hour is left out only if a mark is too close to it" (
+  steps: List<(u8, u8)>,
+  min_spacing: Spacing,
+) {
+  var times: List<Duration> = [-2h], positions: List<Int> = [0]
+  for at, (quarters, height) in steps {
+    times.push(times[at] + 15m * (1 + quarters % 20))
+    positions.push(positions[at] + 1 + height % 40)
+  }
+
+  scale = Axis(times, positions)
+  marks = hour_marks(scale, min_spacing)
+  for mark in marks {
+    expect mark.time == 1h * (mark.time / 1h) and scale.position_of(mark.time) == mark.position
+  }
+
+  for at in 1..marks.size {
+    expect marks[at - 1].time < marks[at].time and marks[at - 1].position < marks[at].position
+    expect marks[at].position.whole - marks[at - 1].position.whole >= min_spacing
+  }
+
+  for hour in -2..=times[steps.size] / 1h {
+    position = scale.position_of(1h * hour) else continue
+    expect marks.any(
+      mark => mark.time == 1h * hour or (mark.position.whole - position.whole).abs() < min_spacing
+    )
+  }
+}
