@@ -1,0 +1,56 @@
+// Lays out far more than a real program has, checks the result, and logs how long it took.
+import random
+import timetable { Column, Entry, Position, lay_out, min_height }
+
+// The times fall on arbitrary seconds, so hardly any are shared between columns.
+fn random_columns(count: Size, entries_each: Size) -> List<Column> {
+  var rng = random.new(1)
+  List.filled_by(count, _ => {
+    var end = 0s
+    entries = List.filled_by(entries_each, _ => {
+      start = end + 1s * rng.below(600)
+      end = start + 5m + 1s * rng.below(3300)
+      Entry { start, end, height: 20 + rng.below(80) }
+    })
+
+    Column { entries }
+  })
+}
+
+// Staggered like bricks and ever taller, these are decided one at a time, which is the slowest
+// case.
+fn brick_columns(entries_each: Size) -> List<Column> {
+  List.filled_by(2, column => {
+    entries = List.filled_by(entries_each, at => {
+      start = 1h * at + 30m * column
+      Entry { start, end: start + 1h, height: 100 + at - 9 * column }
+    })
+
+    Column { entries }
+  })
+}
+
+fn check_layout(name: Str, columns: [Column], page_height: Int) {
+  began = Clock.monotonic()
+  layout = lay_out(columns, page_height)
+  Log.line("{name}, on a page of {page_height}: {Clock.monotonic() - began}")
+  for c, column in columns {
+    for i, entry in column.entries {
+      rectangle = layout.rectangles[c][i]
+      is_right = rectangle.height >= entry.height
+        and layout.time_at(Position(rectangle.y)) == entry.start
+        and layout.time_at(Position(rectangle.y + rectangle.height)) == entry.end
+      if not is_right { panic("entry {i} of column {c} is misplaced") }
+    }
+  }
+
+  if layout.hour_marks(12).is_empty() { panic("there are no hour marks") }
+}
+
+fn main() {
+  scattered = random_columns(10, 10_000)
+  check_layout("100,000 random entries", scattered, min_height(scattered))
+  check_layout("100,000 random entries", scattered, 2 * min_height(scattered))
+  bricks = brick_columns(2500)
+  check_layout("5,000 staggered entries", bricks, min_height(bricks))
+}
