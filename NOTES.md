@@ -25,3 +25,19 @@ SPEC.md leaves these open. Each has the answer that the package gives today.
    my entries and gaps that adds up to more than the page.
 6. Spare room goes to the most squeezed time first. If a proportional scale fits, I get it.
 7. Going from a time to its position and back gives me the same time.
+
+## Other rules
+- The axis runs from the first start to the last end, with no margin, and isn't extended to a whole
+  hour.
+- Between neighboring start and end times, time passes at a steady rate. `time_at` rounds up to a
+  microsecond.
+- Hours count from the caller's midnight, and may be negative. Time zones and clock changes are the
+  caller's job.
+- When not every hour mark fits, hours at which an entry starts or ends are kept first, and
+  otherwise the earlier hour is.
+- An idle stretch counts as squeezed only if it's at least a whole unit short of its share, so
+  rounding never makes it one.
+- A chain runs from the first time to the last. Where an entry and a gap tie, it names the entry.
+- A bad entry is reported before a short page, and only the first that's found.
+- With no entries, any page will do, and there are no marks and no mapped times. An empty column
+  still takes its width.
