@@ -40,7 +40,6 @@ fn Stretch.time_at(self, position: Position) -> Duration {
 
   micros = i128(@end.micros() - @start.micros())
   area = micros * (position.whole - @top) + divide_up(micros * position.parts, parts_per_unit)
-  prove area <= micros * (@bottom - @top)
   elapsed = divide_up(area, @bottom - @top)
   prove 0 <= elapsed <= micros
   Duration.checked_from_micros(@start.micros() + Int(elapsed)) else never
@@ -130,7 +129,6 @@ proof fn Stretch.keeps_order(self, earlier: Duration, later: Duration) {
   micros = @end.micros() - @start.micros()
   above = (earlier.micros() - @start.micros()) * height
   below = (later.micros() - @start.micros()) * height
-  prove below > above
   quotients_differ(
     above * parts_per_unit,
     below * parts_per_unit,

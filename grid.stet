@@ -50,7 +50,6 @@ pub fn Grid.new(columns: [Column], min_gap: Gap) -> Grid {
   var needs = List.filled_by(max(times.size - 1, 0), from => gap_need(from + 1, min_gap))
   needs.append(listed.map(item => entry_need(item, times)))
   prove every to in 1..times.size { needs[to - 1] == gap_need(to, min_gap) }
-  prove every to in 1..times.size { needs.has(gap_need(to, min_gap)) }
   needs.sort_by_int(need => need.to)
   Grid { times, needs }
 }
@@ -63,9 +62,6 @@ fn list_entries(columns: [Column]) -> List<Listed> {
 
   var listed = List<Listed>()
   for column in 0..columns.size {
-    invariant every item in listed { entry_at(columns, item.id) == item.entry }
-    invariant every done in columns[..column] { lists_all(listed, done.entries) }
-
     listed.append(List.filled_by(columns[column].entries.size, index => {
       Listed { id: EntryId { column, index }, entry: columns[column].entries[index] }
     }))

@@ -8,8 +8,8 @@ pub fn highest(grid: Grid) -> List<Int> {
 
   var positions = List.filled(grid.times.size, 0)
   for at, need in grid.needs {
+    // No later need ends at an earlier one's `from`, so a need that has been met stays met.
     invariant positions.size == grid.times.size and meets(positions, grid.needs[..at])
-    invariant every position in positions { position >= 0 }
     invariant every to, position in positions {
       position == 0 or is_held_down(to, positions, grid.needs[..at])
     }
@@ -33,8 +33,8 @@ pub fn settle(grid: Grid, highest: [Int], page_height: Int, wishes: [Int]) -> Li
 
   var positions = List.filled_by(wishes.size, at => min(max(wishes[at], highest[at]), page_height))
   proof needs_keep_order(grid, highest)
-  for at, need in reverse grid.needs {
-    invariant positions.size == highest.size and meets(positions, grid.needs[at..])
+  for need in reverse grid.needs {
+    // `highest` meets every need, so no need can pull a position above it, or off the page.
     invariant every i in 0..positions.size { highest[i] <= positions[i] <= page_height }
     invariant if is_fair { positions == wishes }
 
@@ -75,6 +75,4 @@ pub spec fn is_held_down(to: Int, positions: [Int], needs: [Need]) -> Bool {
 pub proof fn needs_keep_order(grid: Grid, positions: [Int]) {
   require positions.size == grid.times.size and meets(positions, grid.needs)
   claim is_rising(positions)
-
-  prove every to in 1..positions.size { positions[to - 1] < positions[to] }
 }

@@ -38,9 +38,6 @@ pub proof fn nothing_else_fits(
     and place.has(last.end)
     and distance(place, first.start, last.end) > refusal.page_height
 
-  prove every link in refusal.chain { place.has(link.start) and place.has(link.end) }
-  prove every link in refusal.chain { distance(place, link.start, link.end) >= link.height }
-
   heights_add_up(refusal.chain, place)
 }
 

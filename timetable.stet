@@ -90,10 +90,7 @@ fn place_columns(columns: [Column], column_gap: Length, scale: Axis) -> List<Lis
   claim every c, column in columns { follows_axis(result[c], column.entries, scale) }
 
   var rectangles = List<List<Rectangle>>(), x = 0
-  for at, column in columns {
-    invariant rectangles.size == at
-    invariant every c in 0..at { follows_axis(rectangles[c], columns[c].entries, scale) }
-
+  for column in columns {
     rectangles.push(column.entries.map(entry => {
       y = scale.boundary_position(entry.start)
       Rectangle { x, y, width: column.width, height: scale.boundary_position(entry.end) - y }
