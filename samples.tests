@@ -19,13 +19,13 @@ pub type Plan = List<Track> where it.size <= 4
 type Track = List<Slot> where it.size <= 6
 
 // Every other column is listed backward, as entries may come in any order.
-pub fn columns_of(plan: Plan) -> List<Column> {
+pub fn columns_of(plan: Plan, step: Duration = 5m) -> List<Column> {
   var columns = List<Column>()
   for at, slots in plan {
-    var entries = List<Entry>(), end = -1h
+    var entries = List<Entry>(), end = step * -12
     for slot in slots {
-      start = end + 5m * slot.wait * slot.wait
-      end = start + 5m * slot.length
+      start = end + step * slot.wait * slot.wait
+      end = start + step * slot.length
       entries.push(entry(start, end, slot.height))
     }
 

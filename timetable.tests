@@ -81,6 +81,47 @@ test "a layout keeps the rules" (plan: Plan, min_gap: SmallGap, spare: u8) {
   }
 }
 
+test "the room that min_gap takes comes evenly out of the other stretches" {
+  day = [column([entry(9h, 9h + 1m, 0), entry(9h + 1m, 10h + 1m, 0), entry(10h + 1m, 11h + 1m, 0)])]
+  layout = lay_out(day, 120, Spacing { min_gap: 20 })
+  expect layout.rectangles[0].map(rectangle => rectangle.height) == [20, 50, 50]
+}
+
+// Expects each start and end to be within `error` of its place in `exact`.
+fn expect_edges(layout: Layout, columns: [Column], exact: [F64], error: F64) {
+  times = model.times_in(columns)
+  y = Map.of_pairs(List.filled_by(times.size, at => (times[at], exact[at])))
+  for c, track in columns {
+    for i, talk in track.entries {
+      rectangle = layout.rectangles[c][i]
+      expect (F64(rectangle.y) - y[talk.start]).abs() <= error
+      expect (F64(rectangle.y + rectangle.height) - y[talk.end]).abs() <= error
+    }
+  }
+}
+
+test "the layout is the plain model's, rounded" (plan: Plan, min_gap: SmallGap, spare: u8) {
+  set_time_limit(120s)
+  columns = columns_of(plan)
+  page_height = model.shortest_page(columns, min_gap) + spare
+  layout = lay_out(columns, page_height, Spacing { min_gap })
+  exact = model.fairest_positions(columns, min_gap, page_height)
+  expect_edges(layout, columns, exact, 0.5001)
+
+  // The units don't matter. Here the page can be billions tall, where floats add up to 0.05 to the
+  // rounding, and the timetable lasts for microseconds or for millennia.
+  unit = 2_000_000
+  for step in [1us, 1_000_000h] {
+    var huge = columns_of(plan, step)
+    for edit track in huge {
+      for edit talk in track.entries { talk.height *= unit }
+    }
+
+    huge_layout = lay_out(huge, page_height * unit, Spacing { min_gap: min_gap * unit })
+    expect_edges(huge_layout, huge, exact.map(y => y * F64(unit)), 0.55)
+  }
+}
+
 test "a proportional scale is used whenever it fits" (plan: Plan, per_minute: SmallGap) {
   var columns = columns_of(plan)
   for edit track in columns {
