@@ -94,3 +94,19 @@ fn solve(rules: [Rule], count: Int) -> List<F64>? {
 
   y
 }
+
+// Returns the hours to mark, out of all the hours and their rows. Each in turn is kept unless it's
+// too close to one that has been, and those at which an entry starts or ends go first.
+pub fn marked_hours(columns: [Column], hours: [(Duration, Int)], spacing: Int) -> List<Duration> {
+  times = times_in(columns)
+  var kept = List<(Duration, Int)>()
+  for is_boundary in [true, false] {
+    for (hour, row) in hours {
+      if times.has(hour) == is_boundary and kept.all(other => (other.1 - row).abs() >= spacing) {
+        kept.push((hour, row))
+      }
+    }
+  }
+
+  kept.map(mark => mark.0).sorted()
+}

@@ -186,3 +186,39 @@ test "the squeezed stretches are the idle ones that lack their share" (plan: Pla
 
   expect layout.squeezed == expected
 }
+
+fn marked_hours(layout: Layout, min_spacing: Length) -> List<Int> {
+  layout.hour_marks(min_spacing).map(mark => mark.time / 1h)
+}
+
+test "every hour is marked unless a spacing is given, even if they share a row" {
+  layout = lay_out([column([entry(9h, 13h, 0)])], 2)
+  expect layout.hour_marks().map(mark => mark.position.whole) == [0, 0, 1, 1, 2]
+  expect marked_hours(layout, 1) == [9, 11, 13]
+  expect marked_hours(layout, 2) == [9, 13]
+  expect marked_hours(layout, each(3, 0xffff_ffff)) == [9]
+}
+
+test "an hour at which an entry starts is marked rather than one at which nothing does" {
+  // The hours are 10 apart, so 11:00 has just enough room below 9:00, but would crowd out 12:00.
+  layout = lay_out([column([entry(9h, 9h + 30m, 0), entry(12h, 14h + 30m, 0)])], 55)
+  expect marked_hours(layout, 20) == [9, 12, 14]
+}
+
+type LabelHeight = Int where 0 <= it <= 40
+
+test "the hour marks are the plain model's" (plan: Plan, spare: u8, min_spacing: LabelHeight) {
+  for step in [5m, 30m, 1h] {
+    columns = columns_of(plan, step)
+    layout = lay_out(columns, model.shortest_page(columns, 1) + spare)
+    [first, .., last] = model.times_in(columns) else return
+    var hours = List<(Duration, Int)>()
+    for hour in first / 1h..=last / 1h {
+      if layout.position_of(1h * hour) is some(position) { hours.push((1h * hour, position.whole)) }
+    }
+
+    marks = layout.hour_marks(min_spacing)
+    expect marks.map(mark => mark.time) == model.marked_hours(columns, hours, min_spacing)
+    expect marks.all(mark => layout.position_of(mark.time) == mark.position)
+  }
+}
