@@ -38,6 +38,8 @@ fn Stretch.time_at(self, position: Position) -> Duration {
     if @puts(time, position) { result == time }
   }
 
+  claim every time: Duration { (time >= result) == @reaches(time, position) }
+
   micros = i128(@end.micros() - @start.micros())
   area = micros * (position.whole - @top) + divide_up(micros * position.parts, parts_per_unit)
   elapsed = divide_up(area, @bottom - @top)
@@ -101,6 +103,7 @@ pub fn Axis.time_at(self, position: Position) -> Duration? {
   claim (result is not none)
     == (@times.size > 0
       and Position(@positions[0]) <= position <= Position(@positions[@times.size - 1]))
+  claim if result is some(time) { @times[0] <= time <= @times[@times.size - 1] }
 
   next = @positions.partition_point(y => y <= position.whole)
   if next == 0 { return none }
@@ -138,6 +141,38 @@ proof fn Stretch.keeps_order(self, earlier: Duration, later: Duration) {
   )
 }
 
+// `time_at` parts the times that are above a position from those that aren't.
+pub proof fn Axis.rounds_up(self, position: Position, time: Duration) {
+  claim if @time_at(position) is some(found) and @position_of(time) is some(place) {
+    (time >= found) == (place >= position)
+  }
+
+  next = @positions.partition_point(y => y <= position.whole)
+  if 0 < next < @times.size and @times[next - 1] <= time <= @times[next] {
+    @stretch(next - 1).rounds_up(position, time)
+  }
+}
+
+proof fn Stretch.rounds_up(self, position: Position, time: Duration) {
+  require @top <= position.whole < @bottom and @start <= time <= @end
+  claim (time >= @time_at(position)) == (@position_of(time) >= position)
+
+  micros = @end.micros() - @start.micros()
+  exact = (time.micros() - @start.micros()) * (@bottom - @top) * parts_per_unit
+  quotient_reaches(
+    exact,
+    micros,
+    @position_of(time).in_parts() - @top * parts_per_unit,
+    position.in_parts() - @top * parts_per_unit,
+  )
+}
+
+// Rounding a quotient down doesn't take it below a whole number.
+proof fn quotient_reaches(amount: Int, divisor: Int, quotient: Int, target: Int) {
+  require divisor > 0 and quotient * divisor <= amount < (quotient + 1) * divisor
+  claim (quotient >= target) == (target * divisor <= amount)
+}
+
 // Numbers that are at least a divisor apart have different quotients.
 proof fn quotients_differ(small: Int, large: Int, divisor: Int, of_small: Int, of_large: Int) {
   require divisor > 0 and large - small >= divisor
@@ -153,6 +188,13 @@ spec fn Stretch.puts(self, time: Duration, position: Position) -> Bool {
   depth = position.in_parts() - @top * parts_per_unit
   exact = (time.micros() - @start.micros()) * (@bottom - @top) * parts_per_unit
   depth * micros <= exact < (depth + 1) * micros
+}
+
+// Whether a time is at least as far through the stretch as a position is down it.
+spec fn Stretch.reaches(self, time: Duration, position: Position) -> Bool {
+  depth = position.in_parts() - @top * parts_per_unit
+  depth * (@end.micros() - @start.micros())
+    <= (time.micros() - @start.micros()) * (@bottom - @top) * parts_per_unit
 }
 
 pub spec fn Axis.has_point(self, time: Duration, y: Int) -> Bool {

@@ -1,7 +1,7 @@
 // This file is only here for its proofs, and the package's users can't import it.
 import ./chain { Link, TooShort, is_joined }
 import ./entries { Column, is_well_formed }
-import ./timetable { Layout, Position }
+import ./timetable { Layout, Position, time_at_rounds_up }
 
 // Whether a position for each start and end gives every entry its height, and keeps every gap.
 pub spec fn leaves_room(place: Map<Duration, Int>, columns: [Column], min_gap: Int) -> Bool {
@@ -51,6 +51,18 @@ proof fn heights_add_up(chain: [Link], place: Map<Duration, Int>) {
 
 pub proof fn time_comes_back(layout: Layout, time: Duration) {
   claim if layout.position_of(time) is some(position) { layout.time_at(position) == time }
+}
+
+pub proof fn lower_is_never_earlier(layout: Layout, above: Position, below: Position) {
+  require above <= below
+  claim if layout.time_at(above) is some(first) and layout.time_at(below) is some(second) {
+    first <= second
+  }
+
+  if layout.time_at(below) is some(second) {
+    time_at_rounds_up(layout, below, second)
+    time_at_rounds_up(layout, above, second)
+  }
 }
 
 // The rectangles agree with the mapping, so equal times are level in every column.

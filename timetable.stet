@@ -117,6 +117,16 @@ pub proof fn later_is_lower(layout: Layout, earlier: Duration, later: Duration) 
   layout.axis.keeps_order(earlier, later)
 }
 
+// The time at a position is the earliest that isn't above it.
+pub proof fn time_at_rounds_up(layout: Layout, position: Position, time: Duration) {
+  claim if layout.time_at(position) is some(found) { layout.position_of(found) is not none }
+  claim if layout.time_at(position) is some(found) and layout.position_of(time) is some(place) {
+    (time >= found) == (place >= position)
+  }
+
+  layout.axis.rounds_up(position, time)
+}
+
 // Whether every entry has a rectangle on the page, which is tall enough, and whose top and bottom
 // are the positions of its start and end.
 pub spec fn Layout.places(self, columns: [Column], page_height: Int) -> Bool {

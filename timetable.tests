@@ -222,3 +222,10 @@ test "the hour marks are the plain model's" (plan: Plan, spare: u8, min_spacing:
     expect marks.all(mark => layout.position_of(mark.time) == mark.position)
   }
 }
+
+test "the time at a position is rounded up to a microsecond" {
+  layout = lay_out([column([entry(-1s, 0s, 0), entry(0s, 1s, 0)])], 6)
+  expect List.filled_by(7, y => layout.time_at(Position(y))?.micros() else panic("no time"))
+    == [-1_000_000, -666_666, -333_333, 0, 333_334, 666_667, 1_000_000]
+  expect layout.time_at(each(Position(-1), Position(7))) is none
+}
