@@ -51,6 +51,8 @@ pub fn lay_out(columns: [Column], page_height: Length, spacing: Spacing = Spacin
     refusal.page_height == page_height and refusal.is_justified(columns, spacing.min_gap)
   }
 
+  claim if not (fails BadEntry) { succeeds == (page_height >= min_height(columns, spacing)) }
+  claim if fails TooShort(refusal) { refusal.needed == min_height(columns, spacing) }
   claim if succeeds { result.places(columns, page_height) }
 
   entries.check_columns(columns)
@@ -102,8 +104,12 @@ fn place_columns(columns: [Column], column_gap: Length, scale: Axis) -> List<Lis
   rectangles
 }
 
-// Returns the height of the shortest page that these columns fit on.
+// Returns the height of the shortest page that these columns fit on. If it's too large to be a
+// Length, no page will do.
 pub fn min_height(columns: [Column], spacing: Spacing = Spacing {}) -> Int fails BadEntry {
+  claim fails == any column in columns { not is_well_formed(column.entries) }
+  claim if succeeds { result >= 0 }
+
   entries.check_columns(columns)
   positions.extent(positions.highest(Grid(columns, spacing.min_gap)))
 }

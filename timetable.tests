@@ -229,3 +229,14 @@ test "the time at a position is rounded up to a microsecond" {
     == [-1_000_000, -666_666, -333_333, 0, 333_334, 666_667, 1_000_000]
   expect layout.time_at(each(Position(-1), Position(7))) is none
 }
+
+test "the shortest page may be the tallest there is, or taller" {
+  tallest = 0xffff_ffff
+  just_fits = [column([entry(9h, 10h, tallest - 1), entry(10h, 11h, 1)])]
+  expect min_height(just_fits) == tallest
+  expect lay_out(just_fits, tallest).rectangles[0].map(box => box.height) == [tallest - 1, 1]
+
+  spacing = Spacing { min_gap: tallest }
+  expect min_height(just_fits, spacing) == 2 * tallest
+  expect lay_out(just_fits, tallest, spacing) fails TooShort { needed: 0x1_ffff_fffe, .. }
+}
