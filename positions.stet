@@ -20,22 +20,30 @@ pub fn highest(grid: Grid) -> List<Int> {
   positions
 }
 
-// Returns positions that are on the page and meet every need, whatever was wished for. Wishes that
+// Returns positions that fill the page and meet every need, whatever was wished for. Wishes that
 // already do so are granted.
 pub fn settle(grid: Grid, highest: [Int], page_height: Int, wishes: [Int]) -> List<Int> {
   proved require is_highest(highest, grid) and extent(highest) <= page_height
   require wishes.size == highest.size
   claim result.size == grid.times.size and meets(result, grid.needs)
   claim every position in result { 0 <= position <= page_height }
+  claim if result.size > 1 { fills(result, page_height) }
   spec is_fair = meets(wishes, grid.needs)
+    and fills(wishes, page_height)
     and every at, wish in wishes { highest[at] <= wish <= page_height }
   claim if is_fair { result == wishes }
 
   var positions = List.filled_by(wishes.size, at => min(max(wishes[at], highest[at]), page_height))
+  if positions.size > 1 {
+    positions[0] = 0
+    positions[positions.size - 1] = page_height
+  }
+
   proof needs_keep_order(grid, highest)
   for need in reverse grid.needs {
     // `highest` meets every need, so no need can pull a position above it, or off the page.
     invariant every i in 0..positions.size { highest[i] <= positions[i] <= page_height }
+    invariant if positions.size > 1 { fills(positions, page_height) }
     invariant if is_fair { positions == wishes }
 
     positions[need.from] = min(positions[need.from], positions[need.to] - need.height)
@@ -52,6 +60,10 @@ pub spec fn meets(positions: [Int], needs: [Need]) -> Bool {
     need.from < need.to < positions.size
       and positions[need.from] + need.height <= positions[need.to]
   }
+}
+
+pub spec fn fills(positions: [Int], page_height: Int) -> Bool {
+  positions.size == 0 or (positions[0] == 0 and positions[positions.size - 1] == page_height)
 }
 
 pub spec fn is_highest(positions: [Int], grid: Grid) -> Bool {

@@ -1,6 +1,7 @@
 // This file is only here for its proofs, and the package's users can't import it.
 import ./chain { Link, TooShort, is_joined }
 import ./entries { Column, is_well_formed }
+import ./grid { is_boundary }
 import ./timetable { Layout, Position, time_at_rounds_up }
 
 // Whether a position for each start and end gives every entry its height, and keeps every gap.
@@ -88,4 +89,44 @@ pub proof fn nothing_is_covered(layout: Layout, columns: [Column], page_height: 
   claim every i, a in layout.rectangles[c] {
     every j, b in layout.rectangles[c] { i == j or a.y + a.height <= b.y or b.y + b.height <= a.y }
   }
+}
+
+// The first start is at the page's top, the last end is at its bottom, and just the times between
+// them have positions.
+pub proof fn page_is_filled(
+  layout: Layout,
+  columns: [Column],
+  page_height: Int,
+  first: Duration,
+  last: Duration,
+) {
+  require layout.fills(columns, page_height)
+  require is_boundary(first, columns) and is_boundary(last, columns)
+  require every time: Duration {
+    if is_boundary(time, columns) { first <= time <= last }
+  }
+
+  claim layout.position_of(first) == Position(0)
+  claim layout.position_of(last) == Position(page_height)
+  claim every time: Duration {
+    (layout.position_of(time) is not none) == (first <= time <= last)
+  }
+
+  claim every y: Position {
+    (layout.time_at(y) is not none) == (Position(0) <= y <= Position(page_height))
+  }
+}
+
+pub proof fn gaps_are_kept(
+  layout: Layout,
+  columns: [Column],
+  min_gap: Int,
+  earlier: Duration,
+  later: Duration,
+) {
+  require layout.keeps_gaps(columns, min_gap)
+  require is_boundary(earlier, columns) and is_boundary(later, columns) and earlier < later
+  claim layout.position_of(earlier) is some(above)
+    and layout.position_of(later) is some(below)
+    and below.whole - above.whole >= min_gap
 }

@@ -6,7 +6,7 @@ pub module
 import ./axis { Axis }
 import ./chain
 import ./entries { is_well_formed }
-import ./grid { Grid }
+import ./grid { Grid, lists_times }
 import ./marks
 import ./positions
 import ./proportion
@@ -54,6 +54,8 @@ pub fn lay_out(columns: [Column], page_height: Length, spacing: Spacing = Spacin
   claim if not (fails BadEntry) { succeeds == (page_height >= min_height(columns, spacing)) }
   claim if fails TooShort(refusal) { refusal.needed == min_height(columns, spacing) }
   claim if succeeds { result.places(columns, page_height) }
+  claim if succeeds { result.fills(columns, page_height) }
+  claim if succeeds { result.keeps_gaps(columns, spacing.min_gap) }
 
   entries.check_columns(columns)
   times = Grid(columns, spacing.min_gap)
@@ -146,6 +148,18 @@ pub spec fn Layout.places(self, columns: [Column], page_height: Int) -> Bool {
         and @axis.has_point(entry.start, top)
         and @axis.has_point(entry.end, bottom)
     }
+  }
+}
+
+// Whether the axis runs from the first start, at the page's top, to the last end, at its bottom.
+pub spec fn Layout.fills(self, columns: [Column], page_height: Int) -> Bool {
+  lists_times(@axis.times, columns) and positions.fills(@axis.positions, page_height)
+}
+
+// Whether any two different start or end times are at least this far apart.
+pub spec fn Layout.keeps_gaps(self, columns: [Column], min_gap: Int) -> Bool {
+  lists_times(@axis.times, columns) and every j, below in @axis.positions {
+    every i in 0..j { below - @axis.positions[i] >= min_gap }
   }
 }
 
