@@ -1,8 +1,8 @@
 // This file is only here for its proofs, and the package's users can't import it.
 import ./chain { Link, TooShort, is_joined }
-import ./entries { Column, is_well_formed }
+import ./entries { Column, Length, is_well_formed }
 import ./grid { is_boundary }
-import ./timetable { Layout, Position, time_at_rounds_up }
+import ./timetable { Layout, Position, are_side_by_side, left_edge, time_at_rounds_up }
 
 // Whether a position for each start and end gives every entry its height, and keeps every gap.
 pub spec fn leaves_room(place: Map<Duration, Int>, columns: [Column], min_gap: Int) -> Bool {
@@ -89,6 +89,24 @@ pub proof fn nothing_is_covered(layout: Layout, columns: [Column], page_height: 
   claim every i, a in layout.rectangles[c] {
     every j, b in layout.rectangles[c] { i == j or a.y + a.height <= b.y or b.y + b.height <= a.y }
   }
+}
+
+// No entry covers one in another column, or even comes within the gap between columns.
+pub proof fn columns_stay_apart(
+  layout: Layout,
+  columns: [Column],
+  column_gap: Length,
+  left: Size,
+  right: Size,
+) {
+  require are_side_by_side(layout.rectangles, columns, column_gap) and left < right < columns.size
+  claim every a in layout.rectangles[left] {
+    every b in layout.rectangles[right] { 0 <= a.x and a.x + a.width + column_gap <= b.x }
+  }
+
+  prove left_edge(columns, left, column_gap) >= 0
+  prove left_edge(columns, left, column_gap) + columns[left].width + column_gap
+    <= left_edge(columns, right, column_gap)
 }
 
 // The first start is at the page's top, the last end is at its bottom, and just the times between

@@ -54,6 +54,10 @@ pub fn lay_out(columns: [Column], page_height: Length, spacing: Spacing = Spacin
   claim if not (fails BadEntry) { succeeds == (page_height >= min_height(columns, spacing)) }
   claim if fails TooShort(refusal) { refusal.needed == min_height(columns, spacing) }
   claim if succeeds { result.places(columns, page_height) }
+  claim if succeeds {
+    are_side_by_side(result.rectangles, columns, spacing.column_gap)
+  }
+
   claim if succeeds { result.fills(columns, page_height) }
   claim if succeeds { result.keeps_gaps(columns, spacing.min_gap) }
 
@@ -92,9 +96,17 @@ pub fn Layout.hour_marks(self, min_spacing: Length = 0) -> List<HourMark> {
 fn place_columns(columns: [Column], column_gap: Length, scale: Axis) -> List<List<Rectangle>> {
   claim result.size == columns.size
   claim every c, column in columns { follows_axis(result[c], column.entries, scale) }
+  claim are_side_by_side(result, columns, column_gap)
 
   var rectangles = List<List<Rectangle>>(), x = 0
-  for column in columns {
+  for at, column in columns {
+    invariant x == left_edge(columns, at, column_gap)
+    invariant rectangles.size == at and every c in 0..at {
+      every box in rectangles[c] {
+        box.x == left_edge(columns, c, column_gap) and box.width == columns[c].width
+      }
+    }
+
     rectangles.push(column.entries.map(entry => {
       y = scale.boundary_position(entry.start)
       Rectangle { x, y, width: column.width, height: scale.boundary_position(entry.end) - y }
@@ -149,6 +161,26 @@ pub spec fn Layout.places(self, columns: [Column], page_height: Int) -> Bool {
         and @axis.has_point(entry.end, bottom)
     }
   }
+}
+
+// Whether each rectangle is as wide as its column, and starts at that column's left edge.
+pub spec fn are_side_by_side(
+  rectangles: [List<Rectangle>],
+  columns: [Column],
+  column_gap: Int,
+) -> Bool {
+  rectangles.size == columns.size and every c, column in columns {
+    every box in rectangles[c] {
+      box.x == left_edge(columns, c, column_gap) and box.width == column.width
+    }
+  }
+}
+
+// The room that's taken by the columns before this one, and by the gap after each.
+pub spec fn left_edge(columns: [Column], c: Int, column_gap: Int) -> Int {
+  require 0 <= c <= columns.size
+
+  columns[..c].sum(column => column.width + column_gap)
 }
 
 // Whether the axis runs from the first start, at the page's top, to the last end, at its bottom.

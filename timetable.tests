@@ -40,6 +40,12 @@ test "rectangles follow the order of the entries, and the widths of the columns"
   ]
 }
 
+test "by default, columns are one unit wide and touch" {
+  talk = column([entry(9h, 10h, 0)])
+  expect lay_out([talk, talk, talk], 1).rectangles.map(boxes => (boxes[0].x, boxes[0].width))
+    == [(0, 1), (1, 1), (2, 1)]
+}
+
 test "a page that's one unit too short is refused, with the chain that needs more" {
   columns = [column([entry(9h, 9h + 5m, 60), entry(9h + 5m, 11h + 5m, 20)])]
   expect lay_out(columns, 80).rectangles[0].map(rectangle => rectangle.height) == [60, 20]
