@@ -90,6 +90,8 @@ pub fn Layout.time_at(self, position: Position) -> Duration? { @axis.time_at(pos
 // height as `min_spacing`, and the hours that would be closer than that to another mark are left
 // out.
 pub fn Layout.hour_marks(self, min_spacing: Length = 0) -> List<HourMark> {
+  claim marks.are_hours(result, @axis) and marks.are_apart(result, min_spacing)
+
   marks.hour_marks(@axis, min_spacing)
 }
 
