@@ -91,6 +91,8 @@ pub fn Layout.time_at(self, position: Position) -> Duration? { @axis.time_at(pos
 // out.
 pub fn Layout.hour_marks(self, min_spacing: Length = 0) -> List<HourMark> {
   claim marks.are_hours(result, @axis) and marks.are_apart(result, min_spacing)
+  claim marks.has_boundary_hours(result, @axis, min_spacing)
+  claim marks.has_other_hours(result, @axis, min_spacing)
 
   marks.hour_marks(@axis, min_spacing)
 }
