@@ -33,15 +33,7 @@ pub fn Grid.new(columns: [Column], min_gap: Gap) -> Grid {
   claim lists_times(result.times, columns)
   claim every need in result.needs { is_called_for(need, result.times, columns, min_gap) }
   claim every to in 1..result.times.size { result.needs.has(gap_need(to, min_gap)) }
-  claim every column in columns {
-    every entry in column.entries {
-      any need in result.needs {
-        result.times[need.from] == entry.start
-          and result.times[need.to] == entry.end
-          and need.height == entry.height
-      }
-    }
-  }
+  claim has_needs_for(columns, result)
 
   listed = list_entries(columns)
   times = distinct_times(listed)
@@ -131,6 +123,20 @@ pub spec fn is_called_for(need: Need, times: [Duration], columns: [Column], min_
   times.get(need.from) == entry.start
     and times.get(need.to) == entry.end
     and need.height == entry.height
+}
+
+// Whether each entry has a need, for its height between its times.
+pub spec fn has_needs_for(columns: [Column], grid: Grid) -> Bool {
+  every column in columns {
+    every entry in column.entries {
+      any need in grid.needs {
+        grid.times[need.from] == entry.start
+          and grid.times[need.to] == entry.end
+          and need.height == entry.height
+          and need.entry is not none
+      }
+    }
+  }
 }
 
 pub spec fn entry_at(columns: [Column], id: EntryId) -> Entry? {

@@ -1,15 +1,21 @@
 // Finds the idle stretches that have less than their share of the page.
 
+part proofs/squeezed
+
 import ./axis { Axis, Stretch }
-import ./grid { Grid }
+import ./entries { Column }
+import ./grid { Grid, Need, has_needs_for, is_called_for }
 
 // The axis has to have the grid's times.
 pub fn find(grid: Grid, scale: Axis) -> List<Stretch> {
   require scale.times.size == grid.times.size
+  claim lists_unspanned(result, grid, scale, grid.times.size - 1)
 
   // For each time, the index of the latest end of the entries that start then.
   var latest_ends = List.filled(grid.times.size, 0)
-  for need in grid.needs {
+  for at, need in grid.needs {
+    invariant latest_ends.size == grid.times.size and are_latest_ends(latest_ends, grid.needs[..at])
+
     if need.entry is not none {
       latest_ends[need.from] = max(latest_ends[need.from], need.to)
     }
@@ -17,7 +23,12 @@ pub fn find(grid: Grid, scale: Axis) -> List<Stretch> {
 
   var found = List<Stretch>(), busy_until = 0
   for at in 0..grid.times.size - 1 {
+    invariant every from in 0..at { latest_ends[from] <= busy_until }
+    invariant busy_until == 0 or any from in 0..at { latest_ends[from] == busy_until }
+    invariant lists_unspanned(found, grid, scale, at)
+
     busy_until = max(busy_until, latest_ends[at])
+    prove (busy_until > at) == is_spanned(at, grid.needs)
     if busy_until <= at and is_squeezed(scale.stretch(at), scale) { found.push(scale.stretch(at)) }
   }
 
@@ -27,9 +38,44 @@ pub fn find(grid: Grid, scale: Axis) -> List<Stretch> {
 // A stretch has to be a whole unit short of its share, since rounding alone can take less than
 // that.
 fn is_squeezed(stretch: Stretch, scale: Axis) -> Bool {
+  claim result == lacks_share(stretch, scale)
+
   last = scale.times.size - 1
   axis_micros = i128(scale.times[last].micros() - scale.times[0].micros())
   axis_height = scale.positions[last] - scale.positions[0]
   micros = i128(stretch.end.micros() - stretch.start.micros())
   (stretch.bottom - stretch.top + 1) * axis_micros <= axis_height * micros
+}
+
+// Whether these are just the stretches between neighboring times that are idle in every column and
+// lack their share, from the top down.
+pub spec fn lists_squeezed(found: [Stretch], columns: [Column], scale: Axis) -> Bool {
+  is_in_order(found)
+    and (every stretch in found {
+      any at in 0..scale.times.size - 1 { stretch == scale.stretch(at) }
+    })
+    and every at in 0..scale.times.size - 1 {
+      found.has(scale.stretch(at))
+        == (is_idle(scale.stretch(at), columns) and lacks_share(scale.stretch(at), scale))
+    }
+}
+
+spec fn is_in_order(stretches: [Stretch]) -> Bool {
+  every i in 1..stretches.size { stretches[i - 1].end <= stretches[i].start }
+}
+
+spec fn is_idle(stretch: Stretch, columns: [Column]) -> Bool {
+  every column in columns {
+    every entry in column.entries { entry.end <= stretch.start or stretch.end <= entry.start }
+  }
+}
+
+// Whether one more unit would still give a stretch no more of the axis's height than it has of the
+// axis's time.
+spec fn lacks_share(stretch: Stretch, scale: Axis) -> Bool {
+  first = scale.times.first() else return false
+  last = scale.times.last() else return false
+  height = scale.positions[scale.positions.size - 1] - scale.positions[0]
+  (stretch.bottom + 1 - stretch.top) * (last.micros() - first.micros())
+    <= height * (stretch.end.micros() - stretch.start.micros())
 }

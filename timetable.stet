@@ -60,6 +60,7 @@ pub fn lay_out(columns: [Column], page_height: Length, spacing: Spacing = Spacin
 
   claim if succeeds { result.fills(columns, page_height) }
   claim if succeeds { result.keeps_gaps(columns, spacing.min_gap) }
+  claim if succeeds { result.reports_squeezed(columns) }
 
   entries.check_columns(columns)
   times = Grid(columns, spacing.min_gap)
@@ -72,9 +73,11 @@ pub fn lay_out(columns: [Column], page_height: Length, spacing: Spacing = Spacin
   settled = positions.settle(times, highest, page_height, proportion.wishes(times, page_height))
   proof positions.needs_keep_order(times, settled)
   scale = Axis(times.times, settled)
+  idle = squeezed.find(times, scale)
+  proof squeezed.unspanned_is_idle(idle, times, scale, columns, spacing.min_gap)
   Layout {
     rectangles: place_columns(columns, spacing.column_gap, scale),
-    squeezed: squeezed.find(times, scale),
+    squeezed: idle,
     axis: scale,
   }
 }
@@ -197,6 +200,10 @@ pub spec fn Layout.keeps_gaps(self, columns: [Column], min_gap: Int) -> Bool {
   lists_times(@axis.times, columns) and every j, below in @axis.positions {
     every i in 0..j { below - @axis.positions[i] >= min_gap }
   }
+}
+
+pub spec fn Layout.reports_squeezed(self, columns: [Column]) -> Bool {
+  squeezed.lists_squeezed(@squeezed, columns, @axis)
 }
 
 spec fn follows_axis(rectangles: [Rectangle], listed: [Entry], scale: Axis) -> Bool {
