@@ -28,6 +28,12 @@ TooShort is Shown {
 pub fn longest(grid: Grid, highest: [Int]) -> List<Link> {
   proved require is_highest(highest, grid)
   claim is_joined(result) and result.sum(link => link.height) == extent(highest)
+  claim if grid.times.size > 1 {
+    result.size > 0
+      and result[0].start == grid.times[0]
+      and result[result.size - 1].end == grid.times[grid.times.size - 1]
+  }
+
   claim every link in result {
     any need in grid.needs { is_link_for(link, need, grid.times) }
   }
@@ -42,6 +48,12 @@ pub fn longest(grid: Grid, highest: [Int]) -> List<Link> {
     invariant chain.sum(link => link.height) + highest[to] == extent(highest)
     invariant every i in 1..chain.size { chain[i].end == chain[i - 1].start }
     invariant if chain.last() is some(link) { link.start == grid.times[to] }
+    invariant if chain.first() is some(link) {
+      link.end == grid.times[grid.times.size - 1]
+    } else {
+      to == highest.size - 1
+    }
+
     invariant every link in chain {
       any each in grid.needs { is_link_for(link, each, grid.times) }
     }
@@ -70,6 +82,15 @@ pub spec fn is_link_for(link: Link, need: Need, times: [Duration]) -> Bool {
 
 pub spec fn is_joined(chain: [Link]) -> Bool {
   every i in 1..chain.size { chain[i - 1].end == chain[i].start }
+}
+
+// Whether no entry starts before the chain does, or ends after it.
+pub spec fn spans(chain: [Link], columns: [Column]) -> Bool {
+  chain.size > 0 and every column in columns {
+    every entry in column.entries {
+      chain[0].start <= entry.start and entry.end <= chain[chain.size - 1].end
+    }
+  }
 }
 
 // Whether a link is one of these entries, or the gap between two of their times.

@@ -39,14 +39,34 @@ pub spec fn is_well_formed(entries: [Entry]) -> Bool {
   }
 }
 
+// Whether the entries that are named exist, and have the fault that's named.
+pub spec fn BadEntry.is_justified(self, columns: [Column]) -> Bool {
+  any at, column in columns { @is_in(at, column.entries) }
+}
+
+spec fn BadEntry.is_in(self, column: Int, entries: [Entry]) -> Bool {
+  match self {
+    :no_duration(id) =>
+      id.column == column and entries.get(id.index) is some(entry) and entry.end <= entry.start
+    :overlap(first, second) => first.column == column
+      and second.column == column
+      and first.index != second.index
+      and entries.get(first.index) is some(a)
+      and entries.get(second.index) is some(b)
+      and a.start <= b.start < min(a.end, b.end)
+  }
+}
+
 pub fn check_columns(columns: [Column]) fails BadEntry {
   claim succeeds == every column in columns { is_well_formed(column.entries) }
+  claim if fails BadEntry(problem) { problem.is_justified(columns) }
 
   for at, column in columns { check_column(at, column.entries) }
 }
 
 fn check_column(column: Size, entries: [Entry]) fails BadEntry {
   claim succeeds == is_well_formed(entries)
+  claim if fails BadEntry(problem) { problem.is_in(column, entries) }
 
   if entries.find_where(entry => entry.end <= entry.start) is some(index) {
     fail :no_duration(EntryId { column, index })

@@ -47,10 +47,12 @@ pub type Layout {
 pub fn lay_out(columns: [Column], page_height: Length, spacing: Spacing = Spacing {}) -> Layout
     fails BadEntry | TooShort {
   claim (fails BadEntry) == any column in columns { not is_well_formed(column.entries) }
+  claim if fails BadEntry(problem) { problem.is_justified(columns) }
   claim if fails TooShort(refusal) {
     refusal.page_height == page_height and refusal.is_justified(columns, spacing.min_gap)
   }
 
+  claim if fails TooShort(refusal) { chain.spans(refusal.chain, columns) }
   claim if not (fails BadEntry) { succeeds == (page_height >= min_height(columns, spacing)) }
   claim if fails TooShort(refusal) { refusal.needed == min_height(columns, spacing) }
   claim if succeeds { result.places(columns, page_height) }
@@ -129,6 +131,7 @@ fn place_columns(columns: [Column], column_gap: Length, scale: Axis) -> List<Lis
 // Length, no page will do.
 pub fn min_height(columns: [Column], spacing: Spacing = Spacing {}) -> Int fails BadEntry {
   claim fails == any column in columns { not is_well_formed(column.entries) }
+  claim if fails BadEntry(problem) { problem.is_justified(columns) }
   claim if succeeds { result >= 0 }
 
   entries.check_columns(columns)

@@ -56,6 +56,21 @@ test "a page that's one unit too short is refused, with the chain that needs mor
   }
 }
 
+test "the first bad entry is reported, even if the page is too short as well" {
+  good = column([entry(9h, 10h, 50)])
+  backward = column([entry(9h, 10h, 50), entry(12h, 11h, 50)])
+  doubled = column([entry(9h, 10h, 50), entry(9h, 10h, 50)])
+  expect lay_out([good, good, backward, doubled], 0) fails BadEntry.no_duration(EntryId {
+    column: 2,
+    index: 1,
+  })
+
+  expect lay_out([good, good, doubled, backward], 0) fails BadEntry.overlap(
+    EntryId { column: 2, index: 0 },
+    EntryId { column: 2, index: 1 },
+  )
+}
+
 test "a timetable with no entries fits on any page" {
   layout = lay_out([column([])], each(0, 100))
   expect layout.rectangles == [[]] and layout.squeezed.is_empty() and layout.hour_marks().is_empty()
