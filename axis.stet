@@ -89,6 +89,7 @@ pub fn Axis.position_of(self, time: Duration) -> Position? {
   claim never panics
   claim (result is not none) == (@times.size > 0 and @times[0] <= time <= @times[@times.size - 1])
   claim every at in 0..@times.size { @times[at] != time or result == Position(@positions[at]) }
+  claim if result is some(position) { @is_steady(time, position) }
 
   next = @times.partition_point(other => other <= time)
   if next == 0 { return none }
@@ -195,6 +196,13 @@ spec fn Stretch.reaches(self, time: Duration, position: Position) -> Bool {
   depth = position.in_parts() - @top * parts_per_unit
   depth * (@end.micros() - @start.micros())
     <= (time.micros() - @start.micros()) * (@bottom - @top) * parts_per_unit
+}
+
+// Whether a position is right for a time that passes steadily between the points on either side.
+pub spec fn Axis.is_steady(self, time: Duration, position: Position) -> Bool {
+  every at in 0..@times.size - 1 {
+    if @times[at] <= time < @times[at + 1] { @stretch(at).puts(time, position) }
+  }
 }
 
 pub spec fn Axis.has_point(self, time: Duration, y: Int) -> Bool {

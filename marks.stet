@@ -28,6 +28,7 @@ pub fn hour_marks(scale: Axis, min_spacing: Length) -> List<HourMark> {
     while next_mark(scale, marks.last(), min_spacing) is some(mark)
         and mark.time < anchor.time
         and has_room(mark, anchor, min_spacing) {
+      decreases time_left(marks)
       invariant are_hours(marks, scale) and are_apart(marks, min_spacing)
       invariant every each in marks { is_clear_of(each, anchor, min_spacing) }
       invariant every i in 0..at { marks.has(anchors[i]) }
@@ -40,6 +41,7 @@ pub fn hour_marks(scale: Axis, min_spacing: Length) -> List<HourMark> {
   }
 
   while next_mark(scale, marks.last(), min_spacing) is some(mark) {
+    decreases time_left(marks)
     invariant are_hours(marks, scale) and are_apart(marks, min_spacing)
     invariant every anchor in anchors { marks.has(anchor) }
     invariant is_done_so_far(marks, scale, min_spacing)

@@ -86,15 +86,26 @@ pub fn lay_out(columns: [Column], page_height: Length, spacing: Spacing = Spacin
 
 // Returns where a time is on the page, or none if it's before the first start or after the last
 // end.
-pub fn Layout.position_of(self, time: Duration) -> Position? { @axis.position_of(time) }
+pub fn Layout.position_of(self, time: Duration) -> Position? {
+  claim never panics
+  claim if result is some(position) { @axis.is_steady(time, position) }
+
+  @axis.position_of(time)
+}
 
 // Returns the time at a position, rounded up to a microsecond, or none if it's off the axis.
-pub fn Layout.time_at(self, position: Position) -> Duration? { @axis.time_at(position) }
+pub fn Layout.time_at(self, position: Position) -> Duration? {
+  claim never panics
+
+  @axis.time_at(position)
+}
 
 // Returns the whole hours on the axis, from the top down. To keep labels from colliding, pass their
 // height as `min_spacing`, and the hours that would be closer than that to another mark are left
 // out.
 pub fn Layout.hour_marks(self, min_spacing: Length = 0) -> List<HourMark> {
+  claim never panics
+  claim terminates
   claim marks.are_hours(result, @axis) and marks.are_apart(result, min_spacing)
   claim marks.has_boundary_hours(result, @axis, min_spacing)
   claim marks.has_other_hours(result, @axis, min_spacing)

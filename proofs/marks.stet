@@ -10,6 +10,12 @@ spec fn is_done_so_far(marks: [HourMark], scale: Axis, min_spacing: Int) -> Bool
   }
 }
 
+// Each mark is later than the one before it, and a Duration is within 2^60 microseconds of 0.
+spec fn time_left(marks: [HourMark]) -> Int {
+  last = marks.last() else return 1 << 62
+  (1 << 60) - last.time.micros()
+}
+
 // Whether this is an hour on the axis that has room below the previous mark.
 spec fn could_follow(previous: HourMark?, time: Duration, scale: Axis, min_spacing: Int) -> Bool {
   position = scale.position_of(time) else return false
