@@ -47,10 +47,21 @@ fn check_layout(name: Str, columns: [Column], page_height: Int) {
   if layout.hour_marks(12).is_empty() { panic("there are no hour marks") }
 }
 
+// The model is too slow for this size, but a scale that's proportional can be checked directly.
+// Floats' errors would add up most over many stretches on the tallest page.
+fn check_proportional(count: Size, page_height: Int) {
+  entries = List.filled_by(count, at => Entry { start: 5m * at, end: 5m * (at + 1), height: 1 })
+  for at, rectangle in lay_out([Column { entries }], page_height).rectangles[0] {
+    exact = F64(at * page_height) / F64(count)
+    if (F64(rectangle.y) - exact).abs() > 0.6 { panic("entry {at} is out of proportion") }
+  }
+}
+
 fn main() {
   scattered = random_columns(10, 10_000)
   check_layout("100,000 random entries", scattered, min_height(scattered))
   check_layout("100,000 random entries", scattered, 2 * min_height(scattered))
   bricks = brick_columns(2500)
   check_layout("5,000 staggered entries", bricks, min_height(bricks))
+  check_proportional(100_000, 0xffff_ffff)
 }
