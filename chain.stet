@@ -54,10 +54,6 @@ pub fn longest(grid: Grid, highest: [Int]) -> List<Link> {
       to == highest.size - 1
     }
 
-    invariant every link in chain {
-      any each in grid.needs { is_link_for(link, each, grid.times) }
-    }
-
     if need.to == to and highest[need.from] + need.height == highest[to] {
       chain.push(Link {
         start: grid.times[need.from],

@@ -22,7 +22,6 @@ pub fn hour_marks(scale: Axis, min_spacing: Length) -> List<HourMark> {
   for at, anchor in anchors {
     invariant are_hours(marks, scale) and are_apart(marks, min_spacing)
     invariant if at == 0 { marks.size == 0 } else { marks.last() == anchors[at - 1] }
-    invariant every i in 0..at { marks.has(anchors[i]) }
     invariant is_done_so_far(marks, scale, min_spacing)
 
     while next_mark(scale, marks.last(), min_spacing) is some(mark)
@@ -30,9 +29,11 @@ pub fn hour_marks(scale: Axis, min_spacing: Length) -> List<HourMark> {
         and has_room(mark, anchor, min_spacing) {
       decreases time_left(marks)
       invariant are_hours(marks, scale) and are_apart(marks, min_spacing)
-      invariant every each in marks { is_clear_of(each, anchor, min_spacing) }
       invariant every i in 0..at { marks.has(anchors[i]) }
       invariant is_done_so_far(marks, scale, min_spacing)
+
+      // This is why the anchor can be added without a test.
+      invariant every each in marks { is_clear_of(each, anchor, min_spacing) }
 
       marks.push(mark)
     }
@@ -61,10 +62,6 @@ fn boundary_marks(scale: Axis, min_spacing: Length) -> List<HourMark> {
   for at, time in scale.times {
     invariant are_hours(marks, scale) and are_apart(marks, min_spacing)
     invariant every each in marks { at > 0 and each.time <= scale.times[at - 1] }
-    invariant every each in marks { scale.times.has(each.time) }
-    invariant every i in 0..at {
-      is_settled_by_boundary(scale.times[i], marks, scale, min_spacing)
-    }
 
     if time.micros() % micros_per_hour != 0 { continue }
     mark = HourMark { time, position: Position(scale.positions[at]) }

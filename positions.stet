@@ -43,8 +43,9 @@ pub fn settle(grid: Grid, highest: [Int], page_height: Int, wishes: [Int]) -> Li
   for need in reverse grid.needs {
     // `highest` meets every need, so no need can pull a position above it, or off the page.
     invariant every i in 0..positions.size { highest[i] <= positions[i] <= page_height }
+
+    // Nothing can pull the first time above 0, and no need starts at the last.
     invariant if positions.size > 1 { fills(positions, page_height) }
-    invariant if is_fair { positions == wishes }
 
     positions[need.from] = min(positions[need.from], positions[need.to] - need.height)
   }

@@ -103,10 +103,6 @@ pub proof fn columns_stay_apart(
   claim every a in layout.rectangles[left] {
     every b in layout.rectangles[right] { 0 <= a.x and a.x + a.width + column_gap <= b.x }
   }
-
-  prove left_edge(columns, left, column_gap) >= 0
-  prove left_edge(columns, left, column_gap) + columns[left].width + column_gap
-    <= left_edge(columns, right, column_gap)
 }
 
 // The first start is at the page's top, the last end is at its bottom, and just the times between

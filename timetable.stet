@@ -120,6 +120,7 @@ fn place_columns(columns: [Column], column_gap: Length, scale: Axis) -> List<Lis
 
   var rectangles = List<List<Rectangle>>(), x = 0
   for at, column in columns {
+    // `x` is a running total of the widths and gaps so far.
     invariant x == left_edge(columns, at, column_gap)
     invariant rectangles.size == at and every c in 0..at {
       every box in rectangles[c] {
