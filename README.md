@@ -50,12 +50,12 @@ include any padding in them.
 | Call | What it gives |
 |-|-|
 | `lay_out(columns, page_height, spacing)` | A `Layout` that fills the page. |
-| `min_height(columns, spacing)` | The height of the shortest page that would do. |
+| `min_height(columns, spacing)` | The height of the shortest page that would do. If that's over 2^32 - 1, none will. |
 | `layout.rectangles[c][i]` | The `x`, `y`, `width` and `height` of `columns[c].entries[i]`. |
 | `layout.squeezed` | Each stretch that's idle in every column and has less than its proportional share, as `start`, `end`, `top` and `bottom`. |
 | `layout.hour_marks(min_spacing)` | Each whole hour's `time` and `position`. Pass your labels' height to leave out those that would collide. |
 | `layout.position_of(time)` | A `Position`, or none off the axis. Read its `whole` or `to_float()`, or compare it with `<`. |
-| `layout.time_at(Position(y))` | The time there, or none off the axis. |
+| `layout.time_at(Position(y))` | The time there, rounded up to a microsecond, or none off the axis. |
 
 `spacing` can be left out. `Spacing { min_gap: 4, column_gap: 8 }` keeps different start and end
 times at least 4 apart (1 by default), and columns 8 apart (0 by default). A column's `width` is 1
@@ -67,25 +67,58 @@ unless you give one.
   the last one ends, that adds up to it.
 
 Spare room goes to the stretch with the least room per minute, then to the next, and so on. If a
-proportional scale fits, that's the result, to the nearest unit.
+proportional scale fits, that's the result, rounded to whole units.
 
 100,000 random entries take about 0.2 s. At worst the time grows with the square of their number:
 5,000 that were arranged to be slow take 0.05 s.
 
 ## What's proved
-For any input on which `lay_out` returns:
+These hold for any input on which `lay_out` returns. The claims are in timetable.stet and
+proved.stet.
+
+**The layout**
 - Every entry gets at least its measured height, and lies between the page's top and bottom.
 - A rectangle's top and bottom are the positions of its start and end, so equal times are level in
-  every column. No entry covers another in its column.
-- A later time has a lower `Position`, even by a microsecond, and `time_at` turns a time's position
-  back into that time. (`whole` and `to_float()` are rounded, so they can tie.)
-- A `TooShort` chain is unbroken, is made of your entries and of gaps between their times, and adds
-  up to more than the page. No other placing of the times could have fitted.
-- `BadEntry` is the answer exactly when an entry doesn't end after it starts, or two in a column
-  overlap.
+  every column. Different start and end times are at least `min_gap` apart.
+- The first start is at the page's top, and the last end is at its bottom.
+- A rectangle has its column's width, and its `x` is the sum of the widths and gaps to its left. No
+  entry covers another, in its own column or any other.
+- `squeezed` lists, from the top down, just the stretches between neighboring start and end times
+  that are idle in every column and at least a unit short of their proportional share.
+
+**Times and positions**
+- Just the times from the first start to the last end have positions, and just the positions from
+  the page's top to its bottom have times, if there's an entry at all. Between neighboring start and
+  end times, time passes at a steady rate.
+- A later time has a lower `Position`, even by a microsecond. (`whole` and `to_float()` are rounded,
+  so they can tie.)
+- `time_at` gives the earliest time that isn't above the position. So it turns a time's position
+  back into that time, and a lower position never gives an earlier time.
+
+**Hour marks**
+- Each mark is at a whole hour's position. They run from the top down, and their positions' `whole`
+  parts are at least `min_spacing` apart.
+- An hour is only left out if it's closer than that to a mark that ranks above it. Hours at which an
+  entry starts or ends rank above the others, and otherwise the earlier hour does.
+- `hour_marks` always finishes. It can't panic, and nor can `position_of` or `time_at`.
+
+**Refusals**
+- `BadEntry` is the answer of `lay_out` and of `min_height` exactly when an entry doesn't end after
+  it starts, or two in a column overlap. The entries that it names have that fault.
+- Otherwise `lay_out` succeeds on a page of `min_height` or more, and fails with `TooShort` on any
+  shorter one. Its `needed` is `min_height`. This supposes that `min_height` returns, whose steps
+  `lay_out` also takes.
+- A `TooShort` chain runs unbroken from the first start to the last end, is made of your entries and
+  of gaps between their times, and adds up to `needed`. No other placing of the times could have
+  fitted.
 
 ## What's only tested
-- How spare room is spent, and `min_height`. Both are compared with a slow, plain model.
-- That the axis fills the page, and keeps `min_gap` between start and end times.
-- Hour marks, squeezed stretches, `x` and `width`, and which entries a `BadEntry` names.
-- That `lay_out` finishes without a panic. Its indexes and sums are checked at run time.
+- How spare room is spent, and that a proportional scale is used when it fits. That's worked out in
+  floats, and the proofs above hold whatever it proposes. Layouts of up to 24 entries are compared
+  with a slow, plain model, and one of 100,000 with a proportional scale. Each edge has to be within
+  half a unit of its exact place, or 0.6 on a page that's billions tall.
+- Which bad entry is named when there are several, and that a chain names an entry rather than a gap
+  that ties with it.
+- `to_float()`, the default sizes, and the wording of failures.
+- That `lay_out` and `min_height` finish without a panic. Some of their indexes and sums are checked
+  at run time.
