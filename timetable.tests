@@ -226,6 +226,16 @@ test "an hour at which an entry starts is marked rather than one at which nothin
   expect marked_hours(layout, 20) == [9, 12, 14]
 }
 
+test "hour labels don't collide when they're drawn at their exact positions" {
+  // The hours are 11.375 apart, so labels that are 12 tall only fit on every other one. That goes
+  // for 11:00 and 12:00 too, although 22.75 and 34.125 are in rows that are 12 apart.
+  expect marked_hours(lay_out([column([entry(9h, 17h, 0)])], 91), 12) == [9, 11, 13, 15, 17]
+
+  // 22:00 is only about half a unit above 23:00, at which the entry ends.
+  expect marked_hours(lay_out([column([entry(9h + 30m, 23h, 0)])], 7), 1)
+    == [10, 12, 14, 16, 18, 20, 23]
+}
+
 type LabelHeight = Int where 0 <= it <= 40
 
 test "the hour marks are the plain model's" (plan: Plan, spare: u8, min_spacing: LabelHeight) {
