@@ -183,6 +183,11 @@ proof fn quotients_differ(small: Int, large: Int, divisor: Int, of_small: Int, o
 
 spec fn Position.in_parts(self) -> Int { @whole * parts_per_unit + @parts }
 
+// Whether this position is at least `distance` units above the other, counting their fractions.
+pub spec fn Position.is_above_by(self, other: Position, distance: Int) -> Bool {
+  other.in_parts() - @in_parts() >= distance * parts_per_unit
+}
+
 // Whether a time is as far down the stretch as it is through it, rounded down to a whole part.
 spec fn Stretch.puts(self, time: Duration, position: Position) -> Bool {
   micros = @end.micros() - @start.micros()

@@ -131,7 +131,7 @@ spec fn is_on_the_hour(mark: HourMark, scale: Axis) -> Bool {
 }
 
 spec fn is_clear_of(above: HourMark, below: HourMark, min_spacing: Int) -> Bool {
-  above.time < below.time and above.position.whole + min_spacing <= below.position.whole
+  above.time < below.time and above.position.is_above_by(below.position, min_spacing)
 }
 
 spec fn is_settled_by_boundary(
@@ -154,5 +154,7 @@ spec fn is_settled(time: Duration, marks: [HourMark], scale: Axis, min_spacing: 
 // Whether the mark is for this hour, or leaves it no room.
 spec fn stands_for(mark: HourMark, hour: Duration, scale: Axis, min_spacing: Int) -> Bool {
   position = scale.position_of(hour) else return false
-  mark.time == hour or -min_spacing < position.whole - mark.position.whole < min_spacing
+  is_clear = position.is_above_by(mark.position, min_spacing)
+    or mark.position.is_above_by(position, min_spacing)
+  mark.time == hour or not is_clear
 }

@@ -1,3 +1,5 @@
+import ./model { collide }
+
 fn hours_and_rows(scale: Axis, min_spacing: Length) -> List<(Int, Int)> {
   hour_marks(scale, min_spacing).map(mark => (mark.time / 1h, mark.position.whole))
 }
@@ -42,12 +44,18 @@ test "an hour is left out only if a mark is too close to it" (
   for at in 1..marks.size {
     expect marks[at - 1].time < marks[at].time and marks[at - 1].position < marks[at].position
     expect marks[at].position.whole - marks[at - 1].position.whole >= min_spacing
+    expect not collide(
+      marks[at - 1].position.to_float(),
+      marks[at].position.to_float(),
+      min_spacing,
+    )
   }
 
   for hour in -2..=times[steps.size] / 1h {
     position = scale.position_of(1h * hour) else continue
     expect marks.any(
-      mark => mark.time == 1h * hour or (mark.position.whole - position.whole).abs() < min_spacing
+      mark => mark.time == 1h * hour
+        or collide(mark.position.to_float(), position.to_float(), min_spacing)
     )
   }
 }

@@ -95,18 +95,22 @@ fn solve(rules: [Rule], count: Int) -> List<F64>? {
   y
 }
 
-// Returns the hours to mark, out of all the hours and their rows. Each in turn is kept unless it's
-// too close to one that has been, and those at which an entry starts or ends go first.
-pub fn marked_hours(columns: [Column], hours: [(Duration, Int)], spacing: Int) -> List<Duration> {
+// Returns the hours to mark, out of all the hours and their positions. Each in turn is kept unless
+// it's too close to one that has been, and those at which an entry starts or ends go first.
+pub fn marked_hours(columns: [Column], hours: [(Duration, F64)], spacing: Int) -> List<Duration> {
   times = times_in(columns)
-  var kept = List<(Duration, Int)>()
+  var kept = List<(Duration, F64)>()
   for is_boundary in [true, false] {
-    for (hour, row) in hours {
-      if times.has(hour) == is_boundary and kept.all(other => (other.1 - row).abs() >= spacing) {
-        kept.push((hour, row))
+    for (hour, y) in hours {
+      if times.has(hour) == is_boundary and kept.all(other => not collide(other.1, y, spacing)) {
+        kept.push((hour, y))
       }
     }
   }
 
   kept.map(mark => mark.0).sorted()
 }
+
+// Whether labels of this height would overlap. The tests' positions are simple fractions, so any
+// real overlap is far larger than what's allowed here for floats' errors.
+pub fn collide(a: F64, b: F64, height: Int) -> Bool { (a - b).abs() < F64(height) - 1e-9 }

@@ -131,6 +131,16 @@ pub proof fn page_is_filled(
   }
 }
 
+// Labels that are drawn at the marks' `whole` parts don't collide either.
+pub proof fn whole_parts_stay_apart(layout: Layout, min_spacing: Length) {
+  spec marks = layout.hour_marks(min_spacing)
+  claim every j, below in marks {
+    every i in 0..j {
+      below.position.whole - marks[i].position.whole >= min_spacing
+    }
+  }
+}
+
 pub proof fn gaps_are_kept(
   layout: Layout,
   columns: [Column],

@@ -243,9 +243,11 @@ test "the hour marks are the plain model's" (plan: Plan, spare: u8, min_spacing:
     columns = columns_of(plan, step)
     layout = lay_out(columns, model.shortest_page(columns, 1) + spare)
     [first, .., last] = model.times_in(columns) else return
-    var hours = List<(Duration, Int)>()
+    var hours = List<(Duration, F64)>()
     for hour in first / 1h..=last / 1h {
-      if layout.position_of(1h * hour) is some(position) { hours.push((1h * hour, position.whole)) }
+      if layout.position_of(1h * hour) is some(position) {
+        hours.push((1h * hour, position.to_float()))
+      }
     }
 
     marks = layout.hour_marks(min_spacing)
