@@ -34,8 +34,8 @@ SPEC.md leaves these open. Each has the answer that the package gives today.
 - Hours count from the caller's midnight, and may be negative. Time zones and clock changes are the
   caller's job.
 - When not every hour mark fits, hours at which an entry starts or ends are kept first, and
-  otherwise the earlier hour is. Their spacing is measured between their positions' `whole` parts,
-  so by `to_float()` two marks can be up to a unit closer.
+  otherwise the earlier hour is. Their spacing is measured between their exact positions, so an hour
+  can be left out although its `whole` part alone would have had room.
 - An idle stretch counts as squeezed only if it's at least a whole unit short of its share, so
   rounding never makes it one.
 - A chain runs from the first time to the last. Where an entry and a gap tie, it names the entry.

@@ -96,8 +96,8 @@ proved.stet.
   back into that time, and a lower position never gives an earlier time.
 
 **Hour marks**
-- Each mark is at a whole hour's position. They run from the top down, and their positions' `whole`
-  parts are at least `min_spacing` apart.
+- Each mark is at a whole hour's position. They run from the top down, and are at least
+  `min_spacing` apart. So are their positions' `whole` parts.
 - An hour is only left out if it's closer than that to a mark that ranks above it. Hours at which an
   entry starts or ends rank above the others, and otherwise the earlier hour does.
 - `hour_marks` always finishes. It can't panic, and nor can `position_of` or `time_at`.

@@ -17,6 +17,10 @@ pub fn Position.new(y: Int) -> Position { Position { whole: y, parts: 0 } }
 
 pub fn Position.to_float(self) -> F64 { F64(@whole) + F64(@parts) / F64(parts_per_unit) }
 
+internal fn Position.lowered_by(self, distance: Length) -> Position {
+  Position { whole: @whole + distance, parts: @parts }
+}
+
 // The time between two neighboring points of an axis, which passes at a steady rate.
 pub data Stretch { start: Duration, end: Duration, top: Length, bottom: Length }
   where start < end and top < bottom

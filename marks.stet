@@ -16,7 +16,7 @@ pub fn hour_marks(scale: Axis, min_spacing: Length) -> List<HourMark> {
   claim has_boundary_hours(result, scale, min_spacing)
     and has_other_hours(result, scale, min_spacing)
 
-  proof rows_keep_order(scale)
+  proof positions_keep_order(scale)
   var marks = List<HourMark>()
   anchors = boundary_marks(scale, min_spacing)
   for at, anchor in anchors {
@@ -84,7 +84,7 @@ fn next_mark(scale: Axis, previous: HourMark?, min_spacing: Length) -> HourMark?
   }
 
   earliest = if previous is some(mark) {
-    limit = Position(mark.position.whole + min_spacing)
+    limit = mark.position.lowered_by(min_spacing)
     proof rounds_up_for_every_time(scale, limit)
     clear = try scale.time_at(limit)
     max(clear.micros(), mark.time.micros() + 1)
@@ -97,7 +97,7 @@ fn next_mark(scale: Axis, previous: HourMark?, min_spacing: Length) -> HourMark?
 }
 
 fn has_room(above: HourMark, below: HourMark, min_spacing: Length) -> Bool {
-  below.position.whole - above.position.whole >= min_spacing
+  below.position >= above.position.lowered_by(min_spacing)
 }
 
 // Whether each mark is for a whole hour, and is at that hour's position.

@@ -25,13 +25,13 @@ spec fn could_follow(previous: HourMark?, time: Duration, scale: Axis, min_spaci
     and is_clear_of(mark, HourMark { time, position }, min_spacing)
 }
 
-proof fn rows_keep_order(scale: Axis) {
+proof fn positions_keep_order(scale: Axis) {
   claim every earlier: Duration {
     every later: Duration {
       if earlier < later
           and scale.position_of(earlier) is some(above)
           and scale.position_of(later) is some(below) {
-        above.whole <= below.whole
+        above.is_above_by(below, 0)
       }
     }
   } by {
