@@ -185,6 +185,15 @@ test "a break is reported as squeezed until it has its share of the page" {
   expect lay_out(day, each(499, 500, 501, 502, 503)).squeezed.is_empty()
 }
 
+test "rounding doesn't squeeze a break on a proportional scale" {
+  // There's a unit for each second, and both ends of the break are a hair short of a half.
+  day = [column([entry(0s, 45253.499999s, 0), entry(77196.499999s, 100_000s, 0)])]
+  layout = lay_out(day, 100_000)
+  expect layout.squeezed.is_empty()
+  expect layout.rectangles[0].map(box => (box.y, box.y + box.height))
+    == [(0, 45_253), (77_196, 100_000)]
+}
+
 test "a break isn't idle while another column is busy" {
   day = [column([entry(9h, 10h, 100), entry(13h, 14h, 100)]), column([entry(9h, 12h, 0)])]
   expect lay_out(day, 230).squeezed == [Stretch { start: 12h, end: 13h, top: 120, bottom: 130 }]
