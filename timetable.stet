@@ -10,6 +10,7 @@ import ./grid { Grid, lists_times }
 import ./marks
 import ./positions
 import ./proportion
+import ./shares
 import ./squeezed
 
 pub type Length = entries.Length
@@ -63,6 +64,9 @@ pub fn lay_out(columns: [Column], page_height: Length, spacing: Spacing = Spacin
   claim if succeeds { result.fills(columns, page_height) }
   claim if succeeds { result.keeps_gaps(columns, spacing.min_gap) }
   claim if succeeds { result.reports_squeezed(columns) }
+  claim if succeeds {
+    result.is_proportional_if_that_fits(columns, page_height, spacing.min_gap)
+  }
 
   entries.check_columns(columns)
   times = Grid(columns, spacing.min_gap)
@@ -219,6 +223,18 @@ pub spec fn Layout.keeps_gaps(self, columns: [Column], min_gap: Int) -> Bool {
 
 pub spec fn Layout.reports_squeezed(self, columns: [Column]) -> Bool {
   squeezed.lists_squeezed(@squeezed, columns, @axis)
+}
+
+// Whether the scale is proportional, with nothing squeezed, unless that would leave too little
+// room.
+pub spec fn Layout.is_proportional_if_that_fits(
+  self,
+  columns: [Column],
+  page_height: Int,
+  min_gap: Int,
+) -> Bool {
+  not shares.would_fit(@axis.times, columns, page_height, min_gap)
+    or (shares.are_proportional(@axis.positions, @axis.times, page_height) and @squeezed.size == 0)
 }
 
 spec fn follows_axis(rectangles: [Rectangle], listed: [Entry], scale: Axis) -> Bool {

@@ -1,0 +1,37 @@
+// The proportional scale, on which each stretch has the same share of the page as of the time.
+
+import ./entries { Column }
+
+// Whether a proportional scale would give every entry its height, and keep every gap.
+pub spec fn would_fit(
+  times: [Duration],
+  columns: [Column],
+  page_height: Int,
+  min_gap: Int,
+) -> Bool {
+  (every column in columns {
+    every entry in column.entries {
+      entry.height * span(times) <= page_height * (entry.end.micros() - entry.start.micros())
+    }
+  })
+    and every at in 1..times.size {
+      min_gap * span(times) <= page_height * (times[at].micros() - times[at - 1].micros())
+    }
+}
+
+// Whether each time is as far down the page as it is through the timetable, to the nearest unit.
+pub spec fn are_proportional(positions: [Int], times: [Duration], page_height: Int) -> Bool {
+  positions.size == times.size and every at, time in times {
+    is_nearest(positions[at], page_height * (time.micros() - times[0].micros()), span(times))
+  }
+}
+
+// Whether this is `amount / divisor` to the nearest whole number, with a half rounded up.
+spec fn is_nearest(rounded: Int, amount: Int, divisor: Int) -> Bool {
+  -divisor < 2 * (rounded * divisor - amount) <= divisor
+}
+
+// The microseconds from the first time to the last.
+spec fn span(times: [Duration]) -> Int {
+  if times.size == 0 { 0 } else { times[times.size - 1].micros() - times[0].micros() }
+}
