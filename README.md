@@ -85,6 +85,8 @@ proved.stet.
   entry covers another, in its own column or any other.
 - `squeezed` lists, from the top down, just the stretches between neighboring start and end times
   that are idle in every column and at least a unit short of their proportional share.
+- If a proportional scale would give every entry its height and keep `min_gap`, each start and end
+  is at its place on that scale, to the nearest unit, and nothing is squeezed.
 
 **Times and positions**
 - Just the times from the first start to the last end have positions, and just the positions from
@@ -113,10 +115,10 @@ proved.stet.
   fitted.
 
 ## What's only tested
-- How spare room is spent, and that a proportional scale is used when it fits. That's worked out in
-  floats, and the proofs above hold whatever it proposes. Layouts of up to 24 entries are compared
-  with a slow, plain model, and one of 100,000 with a proportional scale. Each edge has to be within
-  half a unit of its exact place, or 0.6 on a page that's billions tall.
+- How spare room is spent when a proportional scale doesn't fit. That's worked out in floats, and
+  the proofs above hold whatever it proposes. Layouts of up to 24 entries are compared with a slow,
+  plain model, and one of 100,000 with a known answer. Each edge has to be within half a unit of its
+  exact place, or 0.6 on a page that's billions tall.
 - Which bad entry is named when there are several, and that a chain names an entry rather than a gap
   that ties with it.
 - `to_float()`, the default sizes, and the wording of failures.

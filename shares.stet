@@ -1,6 +1,30 @@
 // The proportional scale, on which each stretch has the same share of the page as of the time.
 
-import ./entries { Column }
+part proofs/shares
+
+import ./axis { Axis, Stretch }
+import ./entries { Column, Length }
+import ./grid { Grid, is_called_for }
+import ./positions { fills, meets }
+import ./squeezed
+
+// Returns each time's position on a proportional scale, or none if that doesn't meet every need.
+// This is exact, since floats can round the two ends of a stretch different ways.
+pub fn place(grid: Grid, page_height: Length) -> List<Int>? {
+  claim (result is not none) == (grid.times.size > 1 and covers_needs(grid, page_height))
+  claim if result is some(placed) { are_proportional(placed, grid.times, page_height) }
+
+  [first, .., last] = grid.times else return none
+  total = last.micros() - first.micros()
+  for need in grid.needs {
+    micros = grid.times[need.to].micros() - grid.times[need.from].micros()
+    if i128(need.height) * total > i128(page_height) * micros { return none }
+  }
+
+  grid.times.map(
+    time => page_height.mul_div(time.micros() - first.micros(), total, :half_up) else never
+  )
+}
 
 // Whether a proportional scale would give every entry its height, and keep every gap.
 pub spec fn would_fit(

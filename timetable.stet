@@ -8,7 +8,7 @@ import ./chain
 import ./entries { is_well_formed }
 import ./grid { Grid, lists_times }
 import ./marks
-import ./positions
+import ./positions { extent, is_highest, meets }
 import ./proportion
 import ./shares
 import ./squeezed
@@ -71,16 +71,18 @@ pub fn lay_out(columns: [Column], page_height: Length, spacing: Spacing = Spacin
   entries.check_columns(columns)
   times = Grid(columns, spacing.min_gap)
   highest = positions.highest(times)
-  needed = positions.extent(highest)
+  needed = extent(highest)
   if needed > page_height {
     fail TooShort { page_height, needed, chain: chain.longest(times, highest) }
   }
 
-  settled = positions.settle(times, highest, page_height, proportion.wishes(times, page_height))
+  proof shares.fit_covers_needs(times, columns, page_height, spacing.min_gap)
+  settled = place_times(times, highest, page_height)
   proof positions.needs_keep_order(times, settled)
   scale = Axis(times.times, settled)
   idle = squeezed.find(times, scale)
   proof squeezed.unspanned_is_idle(idle, times, scale, columns, spacing.min_gap)
+  proof shares.none_is_squeezed(idle, columns, scale, page_height)
   Layout {
     rectangles: place_columns(columns, spacing.column_gap, scale),
     squeezed: idle,
@@ -117,6 +119,24 @@ pub fn Layout.hour_marks(self, min_spacing: Length = 0) -> List<HourMark> {
   marks.hour_marks(@axis, min_spacing)
 }
 
+// Returns a position for each of the grid's times, on a scale that's as proportional as it can be.
+fn place_times(times: Grid, highest: [Int], page_height: Length) -> List<Int> {
+  proved require is_highest(highest, times) and extent(highest) <= page_height
+  claim result.size == times.times.size and meets(result, times.needs)
+  claim every position in result { 0 <= position <= page_height }
+  claim if result.size > 1 { positions.fills(result, page_height) }
+  claim if result.size > 1 and shares.covers_needs(times, page_height) {
+    shares.are_proportional(result, times.times, page_height)
+  }
+
+  if shares.place(times, page_height) is some(placed) {
+    proof shares.rounding_keeps_needs(placed, times, page_height)
+    return placed
+  }
+
+  positions.settle(times, highest, page_height, proportion.wishes(times, page_height))
+}
+
 fn place_columns(columns: [Column], column_gap: Length, scale: Axis) -> List<List<Rectangle>> {
   claim result.size == columns.size
   claim every c, column in columns { follows_axis(result[c], column.entries, scale) }
@@ -151,7 +171,7 @@ pub fn min_height(columns: [Column], spacing: Spacing = Spacing {}) -> Int fails
   claim if succeeds { result >= 0 }
 
   entries.check_columns(columns)
-  positions.extent(positions.highest(Grid(columns, spacing.min_gap)))
+  extent(positions.highest(Grid(columns, spacing.min_gap)))
 }
 
 pub proof fn later_is_lower(layout: Layout, earlier: Duration, later: Duration) {

@@ -30,6 +30,11 @@ fn brick_columns(entries_each: Size) -> List<Column> {
   })
 }
 
+fn even_column(count: Size) -> Column {
+  entries = List.filled_by(count, at => Entry { start: 5m * at, end: 5m * (at + 1), height: 1 })
+  Column { entries }
+}
+
 fn check_layout(name: Str, columns: [Column], page_height: Int) {
   began = Clock.monotonic()
   layout = lay_out(columns, page_height)
@@ -48,12 +53,21 @@ fn check_layout(name: Str, columns: [Column], page_height: Int) {
 }
 
 // The model is too slow for this size, but a scale that's proportional can be checked directly.
-// Floats' errors would add up most over many stretches on the tallest page.
 fn check_proportional(count: Size, page_height: Int) {
-  entries = List.filled_by(count, at => Entry { start: 5m * at, end: 5m * (at + 1), height: 1 })
-  for at, rectangle in lay_out([Column { entries }], page_height).rectangles[0] {
+  for at, rectangle in lay_out([even_column(count)], page_height).rectangles[0] {
     exact = F64(at * page_height) / F64(count)
-    if (F64(rectangle.y) - exact).abs() > 0.6 { panic("entry {at} is out of proportion") }
+    if (F64(rectangle.y) - exact).abs() > 0.5 { panic("entry {at} is out of proportion") }
+  }
+}
+
+// A last entry that needs more than its share leaves the others to be placed in floats, whose
+// errors would add up most over many stretches on the tallest page.
+fn check_even_shares(count: Size, page_height: Int) {
+  tall = Entry { start: 5m * count, end: 5m * (count + 1), height: 1_000_000 }
+  layout = lay_out([even_column(count), Column { entries: [tall] }], page_height)
+  for at, rectangle in layout.rectangles[0] {
+    exact = F64(at * (page_height - tall.height)) / F64(count)
+    if (F64(rectangle.y) - exact).abs() > 0.6 { panic("entry {at} doesn't have an even share") }
   }
 }
 
@@ -64,4 +78,5 @@ fn main() {
   bricks = brick_columns(2500)
   check_layout("5,000 staggered entries", bricks, min_height(bricks))
   check_proportional(100_000, 0xffff_ffff)
+  check_even_shares(100_000, 0xffff_ffff)
 }
