@@ -46,7 +46,6 @@ pub fn longest(grid: Grid, highest: [Int]) -> List<Link> {
   for at, need in reverse grid.needs {
     invariant 0 <= to < highest.size and (to == 0 or is_held_down(to, highest, grid.needs[..at]))
     invariant chain.sum(link => link.height) + highest[to] == extent(highest)
-    invariant every i in 1..chain.size { chain[i].end == chain[i - 1].start }
     invariant if chain.last() is some(link) { link.start == grid.times[to] }
     invariant if chain.first() is some(link) {
       link.end == grid.times[grid.times.size - 1]

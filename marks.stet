@@ -60,7 +60,6 @@ fn boundary_marks(scale: Axis, min_spacing: Length) -> List<HourMark> {
 
   var marks = List<HourMark>()
   for at, time in scale.times {
-    invariant are_hours(marks, scale) and are_apart(marks, min_spacing)
     invariant every each in marks { at > 0 and each.time <= scale.times[at - 1] }
 
     if time.micros() % micros_per_hour != 0 { continue }

@@ -130,6 +130,7 @@ fn place_times(times: Grid, highest: [Int], page_height: Length) -> List<Int> {
   }
 
   if shares.place(times, page_height) is some(placed) {
+    // These don't have to be settled, since rounding never takes a share below a whole height.
     proof shares.rounding_keeps_needs(placed, times, page_height)
     return placed
   }

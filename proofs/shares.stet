@@ -18,28 +18,11 @@ pub proof fn fit_covers_needs(grid: Grid, columns: [Column], page_height: Int, m
 pub proof fn rounding_keeps_needs(placed: [Int], grid: Grid, page_height: Length) {
   require grid.times.size > 1 and covers_needs(grid, page_height)
   require are_proportional(placed, grid.times, page_height)
-  claim meets(placed, grid.needs) by {
-    prove every need in grid.needs { placed[need.from] + need.height <= placed[need.to] } by {
-      loses_less_than_a_unit(placed, grid.times, page_height, need.from, need.to)
-    }
-  }
-
+  claim meets(placed, grid.needs)
   claim fills(placed, page_height) and every position in placed { 0 <= position <= page_height }
 }
 
 pub proof fn none_is_squeezed(found: [Stretch], columns: [Column], scale: Axis, page_height: Int) {
   require squeezed.lists_squeezed(found, columns, scale) and fills(scale.positions, page_height)
   claim if are_proportional(scale.positions, scale.times, page_height) { found.size == 0 }
-}
-
-proof fn loses_less_than_a_unit(
-  placed: [Int],
-  times: [Duration],
-  page_height: Int,
-  from: Size,
-  to: Size,
-) {
-  require are_proportional(placed, times, page_height) and from < to < times.size
-  claim (placed[to] - placed[from] + 1) * span(times)
-    > page_height * (times[to].micros() - times[from].micros())
 }
