@@ -70,7 +70,7 @@ Spare room goes to the stretch with the least room per minute, then to the next,
 proportional scale fits, that's the result, rounded to whole units.
 
 100,000 random entries take about 0.2 s. At worst the time grows with the square of their number:
-5,000 that were arranged to be slow take 0.05 s.
+5,000 that were arranged to be slow take 0.3 s, and 40,000 take 20 s.
 
 ## What's proved
 These hold for any input on which `lay_out` returns. The claims are in timetable.stet and

@@ -17,13 +17,24 @@ fn random_columns(count: Size, entries_each: Size) -> List<Column> {
   })
 }
 
-// Staggered like bricks and ever taller, these are decided one at a time, which is the slowest
-// case.
+// Staggered like bricks and ever taller, these are decided one at a time, which is slow.
 fn brick_columns(entries_each: Size) -> List<Column> {
   List.filled_by(2, column => {
     entries = List.filled_by(entries_each, at => {
       start = 1h * at + 30m * column
       Entry { start, end: start + 1h, height: 100 + at - 9 * column }
+    })
+
+    Column { entries }
+  })
+}
+
+// One column's entries last a second longer than the other's, so they drift apart. On a page with
+// very little to spare, that's the slowest case that's known.
+fn drifting_columns(entries_each: Size) -> List<Column> {
+  [1h, 1h + 1s].map(length => {
+    entries = List.filled_by(entries_each, at => {
+      Entry { start: length * at, end: length * (at + 1), height: 100 }
     })
 
     Column { entries }
@@ -77,6 +88,8 @@ fn main() {
   check_layout("100,000 random entries", scattered, 2 * min_height(scattered))
   bricks = brick_columns(2500)
   check_layout("5,000 staggered entries", bricks, min_height(bricks))
+  drifting = drifting_columns(2500)
+  check_layout("5,000 drifting entries", drifting, min_height(drifting) + 1)
   check_proportional(100_000, 0xffff_ffff)
   check_even_shares(100_000, 0xffff_ffff)
 }
