@@ -15,6 +15,9 @@ SPEC.md leaves these open. Each has the answer that the package gives today.
   days takes its share of the spare room.
 - **Is a long entry with little room a "squeezed stretch"?** No. Only time that's idle in every
   column is reported.
+- **Should there be a limit on the hour marks?** There's none. With no `min_spacing`, every hour is
+  listed, so one entry with a mistaken year can make millions. A default spacing of 1 would limit
+  them to the page's height, but would drop hours that share a unit.
 
 ## Rules that must always hold
 1. Things that happen at the same time are level, in every column.

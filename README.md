@@ -70,11 +70,13 @@ Spare room goes to the stretch with the least room per minute, then to the next,
 proportional scale fits, that's the result, rounded to whole units.
 
 100,000 random entries take about 0.2 s. At worst the time grows with the square of their number:
-5,000 that were arranged to be slow take 0.3 s, and 40,000 take 20 s.
+5,000 that were arranged to be slow take 0.3 s, and 40,000 take 20 s. Without a `min_spacing`,
+`hour_marks` lists every hour however short the page is, which takes 200 MB for a thousand years. So
+pass one if the times come from outside.
 
 ## What's proved
-These hold for any input on which `lay_out` returns. The claims are in timetable.stet and
-proved.stet.
+These hold for any input on which `lay_out` returns, as long as memory doesn't run out. The claims
+are in timetable.stet and proved.stet.
 
 **The layout**
 - Every entry gets at least its measured height, and lies between the page's top and bottom.
