@@ -1,35 +1,39 @@
 # Notes
 
 ## Open questions
-SPEC.md leaves these open. Each has the answer that the package gives today.
-
-- **May entries overlap within a column?** No, they're refused, and two of them are named. Putting
-  them side by side would make them narrower, and their measured heights would then be wrong.
-- **May an entry take no time?** No, it's refused. Its top and bottom would have to be level, so it
-  couldn't get its height.
-- **What are the "gaps"?** The least distance between two different start or end times, which is
-  `min_gap`. Back-to-back entries touch, since one ends at the time that the other starts. A caller
-  who wants space between them adds it to the measured heights.
-- **What is "closer to proportional"?** The stretch with the least room per minute gets as much as
-  it can, then the next does, and so on. Idle time counts like any other, so a night between two
-  days takes its share of the spare room.
-- **Is a long entry with little room a "squeezed stretch"?** No. Only time that's idle in every
-  column is reported.
-- **Should there be a limit on the hour marks?** There's none. With no `min_spacing`, every hour is
-  listed, so one entry with a mistaken year can make millions. A default spacing of 1 would limit
-  them to the page's height, but would drop hours that share a unit.
+There are none.
 
 ## Rules that must always hold
+Where there are several pages, 1 to 4 and 6 hold on each.
+
 1. Things that happen at the same time are level, in every column.
-2. A later time is always lower on the page.
-3. My text always fits: every entry gets at least its measured height.
+2. A later time is always lower on the same page, or on a later page.
+3. My text always fits: every entry, and every piece of one, gets at least its measured height.
 4. Nothing runs off the page, and no entry covers another.
 5. I'm only told that the page is too short when nothing could fit, and then I'm shown a chain of
    my entries and gaps that adds up to more than the page.
 6. Spare room goes to the most squeezed time first. If a proportional scale fits, I get it.
-7. Going from a time to its position and back gives me the same time.
+7. Going from a time to its page and position and back gives me the same time.
+8. Nothing is lost or shown twice: an entry's pieces cover exactly its time, in order, on
+   consecutive pages.
+9. No entry is cut, except at a break that I named, if they could all have been kept whole.
 
 ## Other rules
+- Entries that overlap within a column are refused, and two of them are named. Putting them side by
+  side would make them narrower, and their measured heights would then be wrong.
+- An entry that takes no time is refused. Its top and bottom would have to be level, so it couldn't
+  get its height.
+- A "gap" is the least distance between two different start or end times, which is `min_gap`.
+  Back-to-back entries touch. A caller who wants space between them adds it to the measured heights.
+- "Closer to proportional" means that the stretch with the least room per minute gets as much as it
+  can, then the next does, and so on. Idle time counts like any other, so a night between two days
+  on one page takes its share of the spare room.
+- Only time that's idle in every column is reported as squeezed. A long entry with little room
+  isn't.
+- There's no limit on the hour marks. With no `min_spacing`, every hour is listed, so one entry with
+  a mistaken year can make millions.
+- The owner accepts that laying out a page can take quadratic time, that a needed height can be more
+  than the largest page, and that a pointer's position has to be rounded to a whole unit.
 - The axis runs from the first start to the last end, with no margin, and isn't extended to a whole
   hour.
 - Between neighboring start and end times, time passes at a steady rate. `time_at` rounds up to a
@@ -41,7 +45,27 @@ SPEC.md leaves these open. Each has the answer that the package gives today.
   can be left out although its `whole` part alone would have had room.
 - An idle stretch counts as squeezed only if it's at least a whole unit short of its share, so
   rounding never makes it one.
-- A chain runs from the first time to the last. Where an entry and a gap tie, it names the entry.
+- For one page, a chain runs from the first time to the last. Where an entry and a gap tie, it names
+  the entry.
 - A bad entry is reported before a short page, and only the first that's found.
 - With no entries, any page will do, and there are no marks and no mapped times. An empty column
   still takes its width.
+
+### Several pages
+- A break falls at one time in every column: an entry's start or end, or a time that the caller
+  names. Named breaks may come in any order. Repeats, and any that would only make an empty page,
+  add nothing.
+- Each page is laid out as its contents would be on their own, so idle time at a break is on no
+  page. Every column keeps its place and width, and lists its pieces in the caller's order.
+- An entry that runs across a break is cut there, and every piece gets the full measured height.
+- Named breaks divide the timetable into parts, and each is broken on its own. Of the ways in which
+  every page fits, the one that's taken has the fewest cuts (an entry counts once for each break
+  that it crosses), then the fewest pages, then the least height needed by the part's fullest page,
+  and then the latest end to the first page, to the second, and so on.
+- A time that ends one page and starts the next belongs to the later one. A time on no page has no
+  answer.
+- A page is too short only if it's shorter than an entry's measured height or than `min_gap`, and
+  the greatest of those is needed. The chain is one link: the tallest entry (in a tie, the lowest
+  column, then the lowest index), or if `min_gap` is greater still, the gap between the first two
+  start or end times. A named break isn't one of those times.
+- No entries means no pages, even if the page is shorter than `min_gap`.
