@@ -114,3 +114,50 @@ pub fn marked_hours(columns: [Column], hours: [(Duration, F64)], spacing: Int) -
 // Whether labels of this height would overlap. The tests' positions are simple fractions, so any
 // real overlap is far larger than what's allowed here for floats' errors.
 pub fn collide(a: F64, b: F64, height: Int) -> Bool { (a - b).abs() < F64(height) - 1e-9 }
+
+// Returns what's left of the entries between two times, each with its full height.
+pub fn between(columns: [Column], from: Duration, to: Duration) -> List<Column> {
+  columns.map(column => {
+    var entries = column.entries.filter(entry => entry.start < to and from < entry.end)
+    for edit entry in entries {
+      if entry.start < from { entry.start = from }
+      if entry.end > to { entry.end = to }
+    }
+
+    Column { entries, width: column.width }
+  })
+}
+
+// One way to break the start of a timetable, with each page's first start and last end.
+data Breaking { pages: List<(Duration, Duration)>, cuts: Int, fullest: Int }
+
+// Tries every way to break a timetable that has no named breaks, and returns the best one's pages.
+pub fn best_pages(columns: [Column], min_gap: Int, page_height: Int) -> List<(Duration, Duration)> {
+  times = times_in(columns)
+
+  // `ways[at]` lists every way whose last break is at `times[at]`.
+  var ways: List<List<Breaking>> = [[Breaking { pages: [], cuts: 0, fullest: 0 }]]
+  for time in times.filter(time => time != times[0]) {
+    cuts = columns.sum(column => column.entries.count(entry => entry.start < time < entry.end))
+    var found = List<Breaking>()
+    for from, earlier in ways {
+      contents = between(columns, times[from], time)
+      [first, .., last] = times_in(contents) else continue
+      needed = shortest_page(contents, min_gap)
+      if needed > page_height { continue }
+      found.append(earlier.map(way => Breaking {
+        pages: way.pages + [(first, last)],
+        cuts: way.cuts + cuts,
+        fullest: max(way.fullest, needed),
+      }))
+    }
+
+    ways.push(found)
+  }
+
+  best = ways[ways.size - 1].min_by(way => {
+    (way.cuts, way.pages.size, way.fullest, way.pages.map(page => -page.1))
+  })
+
+  best?.pages else panic("the page is too short")
+}

@@ -1,4 +1,5 @@
 // Timetables for tests.
+import random
 import ./entries { Column, Entry }
 
 pub fn entry(start: Duration, end: Duration, height: Int) -> Entry { Entry { start, end, height } }
@@ -34,4 +35,21 @@ pub fn columns_of(plan: Plan, step: Duration = 5m) -> List<Column> {
   }
 
   columns
+}
+
+// Returns a busy timetable within the first 12 hours, which has few enough times to try every way
+// of breaking it. Its heights are at most 6, so that those ways often tie.
+pub fn short_day(edit rng: random.Rng) -> List<Column> {
+  List.filled_by(1 + rng.below(4), _ => {
+    var entries = List<Entry>(), start = 1h * rng.below(3)
+    longest = 1 + rng.below(5)
+    while start < 12h {
+      end = min(start + 1h * (1 + rng.below(longest)), 12h)
+      if rng.below(4) > 0 { entries.push(entry(start, end, rng.below(7))) }
+      start = end
+    }
+
+    rng.shuffle(edit entries)
+    Column { entries, width: rng.below(100) }
+  })
 }
