@@ -1,7 +1,7 @@
 // Explains why a page is too short.
 
 import ./entries { Column, EntryId }
-import ./grid { Grid, Need, entry_at, is_boundary }
+import ./grid { Gap, Grid, Listed, Need, entry_at, is_boundary }
 import ./positions { extent, is_held_down, is_highest }
 
 // A span of time that needs some height, for an entry's text or, with no entry, for a gap.
@@ -66,6 +66,19 @@ pub fn longest(grid: Grid, highest: [Int]) -> List<Link> {
   }
 
   chain.reversed()
+}
+
+// Returns the link that needs the most height, which no break can lessen, or none if there are no
+// entries. That's the first of the tallest entries, unless the first gap is taller still.
+pub fn tallest_link(columns: [Column], min_gap: Gap) -> Link? {
+  listed = grid.list_entries(columns)
+  [first, second, ..] = grid.distinct_times(listed) else return none
+  Listed { id, entry } = listed.max_by(item => item.entry.height) else never
+  if min_gap > entry.height {
+    return Link { start: first, end: second, height: min_gap, entry: none }
+  }
+
+  Link { start: entry.start, end: entry.end, height: entry.height, entry: id }
 }
 
 pub spec fn is_link_for(link: Link, need: Need, times: [Duration]) -> Bool {

@@ -46,9 +46,10 @@ pub fn Grid.new(columns: [Column], min_gap: Gap) -> Grid {
   Grid { times, needs }
 }
 
-data Listed { id: EntryId, entry: Entry }
+pub data Listed { id: EntryId, entry: Entry }
 
-fn list_entries(columns: [Column]) -> List<Listed> {
+// Lists the entries by column, and then by index.
+pub fn list_entries(columns: [Column]) -> List<Listed> {
   claim every item in result { entry_at(columns, item.id) == item.entry }
   claim every column in columns { lists_all(result, column.entries) }
 
@@ -77,7 +78,7 @@ fn gap_need(to: Size, min_gap: Gap) -> Need {
   Need { from: to - 1, to, height: min_gap, entry: none }
 }
 
-fn distinct_times(listed: [Listed]) -> List<Duration> {
+pub fn distinct_times(listed: [Listed]) -> List<Duration> {
   claim is_rising(result)
   claim every item in listed { result.has(item.entry.start) and result.has(item.entry.end) }
   claim every time in result {

@@ -161,3 +161,21 @@ pub fn best_pages(columns: [Column], min_gap: Int, page_height: Int) -> List<(Du
 
   best?.pages else panic("the page is too short")
 }
+
+// Returns each page's first start and last end. Each part between named breaks is broken alone.
+pub fn pages(
+  columns: [Column],
+  min_gap: Int,
+  page_height: Int,
+  named: [Duration],
+) -> List<(Duration, Duration)> {
+  [first, .., last] = times_in(columns) else return []
+  var found = List<(Duration, Duration)>(), from = first
+  for to in (named + [last]).sorted() {
+    if to <= from { continue }
+    found.append(best_pages(between(columns, from, to), min_gap, page_height))
+    from = to
+  }
+
+  found
+}

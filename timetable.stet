@@ -3,11 +3,15 @@
 
 pub module
 
+part pages
+
 import ./axis { Axis }
+import ./breaks
 import ./chain
 import ./entries { is_well_formed }
 import ./grid { Grid, lists_times }
 import ./marks
+import ./portions { Portion }
 import ./positions { extent, is_highest, meets }
 import ./proportion
 import ./shares

@@ -1,0 +1,242 @@
+import random
+import ./model
+import ./samples { Plan, column, columns_of, entry, short_day }
+
+fn talks(count: Size, height: Int) -> Column {
+  column(List.filled_by(count, at => entry(9h + 1h * at, 10h + 1h * at, height)))
+}
+
+fn id(column: Size, index: Size) -> EntryId { EntryId { column, index } }
+
+fn spans(pages: [Page]) -> List<(Duration, Duration)> { pages.map(page => (page.start, page.end)) }
+
+fn Page.all_pieces(self) -> List<Piece> { @pieces.flat_map(pieces => pieces) }
+
+// The top and bottom of each piece.
+fn Page.edges(self) -> List<(Int, Int)> {
+  @all_pieces().map(piece => (piece.rectangle.y, piece.rectangle.y + piece.rectangle.height))
+}
+
+// Each piece's entry and times, and whether it continues from the page before and onto the next.
+fn Page.shown(self) -> List<(EntryId, Duration, Duration, Bool, Bool)> {
+  @all_pieces().map(piece => {
+    (piece.entry, piece.start, piece.end, piece.continues_from_previous, piece.continues_onto_next)
+  })
+}
+
+fn has_cuts(pages: [Page]) -> Bool {
+  pages.any(page => {
+    page.all_pieces().any(piece => piece.continues_from_previous or piece.continues_onto_next)
+  })
+}
+
+test "a timetable that fits has one page, the same as the one-page layout" {
+  columns = [column([entry(9h, 10h, 60), entry(12h, 14h, 20)])]
+  pages = lay_out_pages(columns, 300)
+  expect spans(pages) == [(9h, 14h)] and pages[0].edges() == [(0, 60), (180, 300)]
+  expect pages[0].layout == lay_out(columns, 300)
+}
+
+test "no entries make no pages, however short the page is" {
+  expect lay_out_pages([], each(0, 300)).is_empty()
+  expect lay_out_pages([column([])], each(0, 300), named_breaks: [9h]).is_empty()
+}
+
+test "pages are even, and in a tie the first ends later" {
+  pages = lay_out_pages([talks(4, 40)], 120)
+  expect spans(pages) == [(9h, 11h), (11h, 13h)]
+  expect pages.all(page => page.edges() == [(0, 60), (60, 120)])
+  expect spans(lay_out_pages([talks(3, 40)], 100)) == [(9h, 11h), (11h, 12h)]
+}
+
+test "a page is added rather than an entry cut, and the columns keep their places" {
+  columns = [
+    Column { ..talks(4, 50), width: 200 },
+    Column { entries: [entry(10h, 12h, 30)], width: 200 },
+  ]
+
+  pages = lay_out_pages(columns, 100, Spacing { column_gap: 8 })
+  expect spans(pages) == [(9h, 10h), (10h, 12h), (12h, 13h)] and not has_cuts(pages)
+  expect pages.map(page => page.pieces[1].map(piece => piece.rectangle))
+    == [[], [Rectangle { x: 208, y: 0, width: 200, height: 100 }], []]
+}
+
+test "staggered rooms are cut, and each piece names its entry" {
+  columns = [
+    column([entry(10h, 11h, 60), entry(9h, 10h, 60)]),
+    column([entry(9h + 30m, 10h + 30m, 60)]),
+  ]
+
+  pages = lay_out_pages(columns, 100)
+  expect spans(pages) == [(9h, 10h), (10h, 11h)]
+  expect pages.map(page => page.edges()) == [[(0, 100), (40, 100)], [(0, 100), (0, 60)]]
+  expect pages.map(page => page.shown()) == [
+    [(id(0, 1), 9h, 10h, false, false), (id(1, 0), 9h + 30m, 10h, false, true)],
+    [(id(0, 0), 10h, 11h, false, false), (id(1, 0), 10h, 10h + 30m, true, false)],
+  ]
+}
+
+test "named breaks give each day a page, and the night is on neither" {
+  columns = [column([entry(9h, 10h, 30), entry(33h, 34h, 30)])]
+  expect lay_out_pages(columns, 100).map(page => page.edges()) == [[(0, 30), (70, 100)]]
+
+  pages = lay_out_pages(columns, 100, named_breaks: [48h, 24h, 9h, 24h, 20h])
+  expect spans(pages) == [(9h, 10h), (33h, 34h)]
+  expect pages.all(page => page.layout.squeezed.is_empty())
+}
+
+test "named breaks inside an entry cut it" {
+  pages = lay_out_pages([column([entry(9h, 11h, 70)])], 100, named_breaks: [9h + 30m, 10h + 15m])
+  expect pages.all(page => page.edges() == [(0, 100)])
+  expect pages.map(page => page.shown()) == [
+    [(id(0, 0), 9h, 9h + 30m, false, true)],
+    [(id(0, 0), 9h + 30m, 10h + 15m, true, true)],
+    [(id(0, 0), 10h + 15m, 11h, true, false)],
+  ]
+}
+
+test "each part is evened out by itself, however full another part is" {
+  columns = [talks(4, 40), column([entry(33h, 34h, 120)])]
+  expect spans(lay_out_pages(columns, 120, named_breaks: [24h]))
+    == [(9h, 11h), (11h, 13h), (33h, 34h)]
+  expect spans(lay_out_pages(columns, 120)) == [(9h, 12h), (12h, 13h), (33h, 34h)]
+}
+
+test "a page is only too short for one entry, or for the gap" {
+  columns = [column([entry(9h, 10h, 60), entry(10h, 11h, 120)]), column([entry(9h, 10h, 120)])]
+  expect lay_out_pages(columns, 100, Spacing { min_gap: each(1, 120) }) fails TooShort {
+    page_height: 100,
+    needed: 120,
+    chain: [
+      Link { start: 10h, end: 11h, height: 120, entry: some(EntryId { column: 0, index: 1 }) },
+    ],
+  }
+
+  expect spans(lay_out_pages(columns, 120)) == [(9h, 10h), (10h, 11h)]
+  expect lay_out_pages(columns, 120, Spacing { min_gap: 130 }, [
+    each(8h, 9h + 30m),
+  ]) fails TooShort {
+    page_height: 120,
+    needed: 130,
+    chain: [Link { start: 9h, end: 10h, height: 130, entry: none }],
+  }
+}
+
+test "of the tallest entries in a column, the one that's listed first is named" {
+  expect lay_out_pages([column([entry(10h, 11h, 9), entry(9h, 10h, 9)])], 8) fails TooShort {
+    chain: [Link { entry: some(EntryId { column: 0, index: 0 }), .. }],
+    ..,
+  }
+}
+
+test "a bad entry is refused before a short page, even if a break would part it from the other" {
+  columns = [column([entry(9h, 10h, 500), entry(9h + 30m, 11h, 20)])]
+  expect lay_out_pages(columns, 100, named_breaks: [9h + 30m]) fails BadEntry.overlap(
+    EntryId { column: 0, index: 0 },
+    EntryId { column: 0, index: 1 },
+  )
+}
+
+// A short day, with everything else that `lay_out_pages` takes.
+data Job { columns: List<Column>, page_height: Length, spacing: Spacing, named: List<Duration> }
+
+fn jobs(seed: u32) -> List<Job> {
+  var rng = random.new(seed)
+  List.filled_by(5, _ => Job {
+    columns: short_day(edit rng),
+    page_height: 6 + rng.below(20),
+    spacing: Spacing { min_gap: 1 + rng.below(3), column_gap: rng.below(3) },
+    named: List.filled_by(rng.below(4), _ => 30m * (rng.below(30) - 3)),
+  })
+}
+
+fn Job.pages(self) -> List<Page> { lay_out_pages(@columns, @page_height, @spacing, @named) }
+
+test "the pages are the plain model's, each laid out as it would be alone" (seed: u32) {
+  set_time_limit(120s)
+  for job in jobs(seed) {
+    pages = job.pages()
+    expect spans(pages) == model.pages(job.columns, job.spacing.min_gap, job.page_height, job.named)
+    for page in pages {
+      alone =
+        lay_out(model.between(job.columns, page.start, page.end), job.page_height, job.spacing)
+      expect page.layout == alone
+      expect page.pieces.map(pieces => pieces.map(piece => piece.rectangle)) == alone.rectangles
+    }
+  }
+}
+
+// Follows each entry from the first page that shows it until it ends.
+fn expect_nothing_lost(pages: [Page], columns: [Column]) {
+  var followed = 0
+  for c, track in columns {
+    for i, talk in track.entries {
+      var time = talk.start
+      var at = pages.find_where(page => page.pieces[c].any(piece => piece.entry == id(c, i)))
+        else panic("an entry is lost")
+      while time < talk.end {
+        piece = pages[at].pieces[c].first_where(piece => piece.entry == id(c, i))
+          else panic("a piece is lost")
+        expect time == piece.start < piece.end <= talk.end and piece.rectangle.height >= talk.height
+        expect piece.continues_from_previous == (time != talk.start)
+        expect piece.continues_onto_next == (piece.end != talk.end)
+        time = piece.end
+        at += 1
+        followed += 1
+      }
+    }
+  }
+
+  expect followed == pages.sum(page => page.all_pieces().size)
+}
+
+test "nothing is lost or shown twice" (seed: u32) {
+  for job in jobs(seed) { expect_nothing_lost(job.pages(), job.columns) }
+}
+
+// Here the lengths and times are as extreme as their types allow.
+test "any page that holds the tallest entry and the gap will do" (
+  tracks: List<List<(Duration, u32)>>,
+  min_gap: Gap,
+  page_height: Length,
+  named: List<Duration>,
+) {
+  columns = tracks.map(track => {
+    var points = track.sorted()
+    points.dedup_by(point => point.0)
+    pairs = List.filled_by(points.size / 2, at => (points[2 * at], points[2 * at + 1]))
+    column(pairs.map(((from, to)) => entry(from.0, to.0, from.1)))
+  })
+
+  tallest = columns.flat_map(track => track.entries.map(talk => talk.height)).max() else 0
+  pages =
+    lay_out_pages(columns, max(page_height, max(tallest, min_gap)), Spacing { min_gap }, named)
+  expect_nothing_lost(pages, columns)
+}
+
+test "no entry is cut, except at a named break, if they could all be kept whole" (
+  plan: Plan,
+  named: List<i8>,
+  spare: u8,
+) {
+  columns = columns_of(plan)
+  named_breaks = named.map(minutes => 1m * minutes)
+
+  // They can be kept whole on a page that holds all that's between any two neighboring free breaks.
+  free = model.times_in(columns).filter(time => {
+    columns.all(track => not track.entries.any(talk => talk.start < time < talk.end))
+  })
+
+  times = (free + named_breaks).sorted()
+  var page_height = 0
+  for at in 1..times.size {
+    if times[at - 1] == times[at] { continue }
+    page_height = max(page_height, min_height(model.between(columns, times[at - 1], times[at])))
+  }
+
+  for page in lay_out_pages(columns, page_height + each(0, spare), named_breaks: named_breaks) {
+    expect not has_cuts_at_end(page) or named_breaks.has(page.end)
+  }
+}
+
+fn has_cuts_at_end(page: Page) -> Bool { page.all_pieces().any(piece => piece.continues_onto_next) }
