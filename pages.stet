@@ -72,3 +72,13 @@ fn lay_out_page(
   times = layout.axis.times
   Page { start: times[0], end: times[times.size - 1], pieces, layout }
 }
+
+// A place on `pages[page]`.
+pub data Location { page: Size, position: Position }
+
+// Returns where a time is in the list that `lay_out_pages` gave, or none if it's on no page. A time
+// that ends one page and starts the next is on the later one.
+pub fn locate(pages: [Page], time: Duration) -> Location? {
+  page = try Size.of(pages.partition_point(each => each.start <= time) - 1)
+  Location { page, position: try pages[page].layout.position_of(time) }
+}

@@ -240,3 +240,42 @@ test "no entry is cut, except at a named break, if they could all be kept whole"
 }
 
 fn has_cuts_at_end(page: Page) -> Bool { page.all_pieces().any(piece => piece.continues_onto_next) }
+
+test "a time that two pages share is found on the later one" {
+  pages = lay_out_pages([talks(4, 40)], 120)
+  expect locate(pages, 11h) == Location { page: 1, position: Position(0) }
+  expect locate(pages, 10h + 30m) == Location { page: 0, position: Position(90) }
+  expect pages[0].layout.time_at(Position(120)) == 11h
+}
+
+test "a time that's on no page isn't found" {
+  columns = [column([entry(9h, 10h, 30), entry(33h, 34h, 30)])]
+  pages = lay_out_pages(columns, 100, named_breaks: [48h, 24h, 9h, 24h, 20h])
+  expect locate(pages, 10h) == Location { page: 0, position: Position(100) }
+  expect locate(pages, each(9h - 1us, 10h + 1us, 22h, 33h - 1us, 34h + 1us)) is none
+  expect locate([], 9h) is none
+}
+
+test "a time inside a piece is found between whole units" {
+  pages = lay_out_pages([column([entry(9h, 11h, 70)])], 100, named_breaks: [9h + 30m, 10h + 15m])
+  found = locate(pages, 10h) else panic("10:00 is on no page")
+  expect found.page == 1 and (found.position.to_float() - 200.0 / 3.0).abs() < 1e-9
+}
+
+test "later times are found further on, and each comes back from where it's found" (seed: u32) {
+  for job in jobs(seed) {
+    pages = job.pages()
+    var previous: Location? = none
+    for time in List.filled_by(27, at => 30m * (at - 1)).flat_map(t => [t - 1us, t, t + 1us]) {
+      found = locate(pages, time)
+      expect found?.page == pages.find_last_where(page => page.start <= time <= page.end)
+      here = found else continue
+      expect pages[here.page].layout.time_at(here.position) == time
+      if previous is some(last) {
+        expect (last.page, last.position) < (here.page, here.position)
+      }
+
+      previous = here
+    }
+  }
+}
