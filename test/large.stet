@@ -1,6 +1,6 @@
 // Lays out far more than a real program has, checks the result, and logs how long it took.
 import random
-import timetable { Column, Entry, Position, lay_out, min_height }
+import timetable { Column, Entry, Position, lay_out, lay_out_pages, locate, min_height }
 
 // The times fall on arbitrary seconds, so hardly any are shared between columns.
 fn random_columns(count: Size, entries_each: Size) -> List<Column> {
@@ -82,6 +82,45 @@ fn check_even_shares(count: Size, page_height: Int) {
   }
 }
 
+// Returns the number of pages.
+fn check_pages(name: Str, columns: [Column], page_height: Int, named: [Duration] = []) -> Size {
+  began = Clock.monotonic()
+  pages = lay_out_pages(columns, page_height, named_breaks: named)
+  Log.line("{name}, on {pages.size} pages of {page_height}: {Clock.monotonic() - began}")
+
+  // Each entry's pieces have to take it from its start to its end.
+  var shown_until = columns.map(column => column.entries.map(entry => entry.start))
+  for at, page in pages {
+    for piece in page.pieces.flat_map(pieces => pieces) {
+      (c, i) = (piece.entry.column, piece.entry.index)
+      is_right = piece.start == shown_until[c][i]
+        and piece.rectangle.height >= columns[c].entries[i].height
+        and locate(pages, piece.start) is some(top)
+        and top.page == at
+        and top.position == Position(piece.rectangle.y)
+      if not is_right { panic("entry {i} of column {c} is misplaced on page {at}") }
+      shown_until[c][i] = piece.end
+    }
+  }
+
+  if shown_until != columns.map(column => column.entries.map(entry => entry.end)) {
+    panic("an entry isn't shown to its end")
+  }
+
+  pages.size
+}
+
+fn check_large_pages(scattered: [Column]) {
+  _ = check_pages("10,000 random entries", random_columns(4, 2500), 780)
+  _ = check_pages("100,000 random entries", scattered, 780)
+  _ = check_pages("100,000 random entries", scattered, 780, List.filled_by(300, day => 24h * day))
+  _ = check_pages("100,000 random entries", scattered, min_height(scattered) / 3)
+  _ = check_pages("10,000 entries in 100 columns", random_columns(100, 100), 780)
+  if check_pages("100,000 even entries", [even_column(100_000)], 40_000) != 3 {
+    panic("100,000 units didn't take three pages of 40,000")
+  }
+}
+
 fn main() {
   scattered = random_columns(10, 10_000)
   check_layout("100,000 random entries", scattered, min_height(scattered))
@@ -92,4 +131,5 @@ fn main() {
   check_layout("5,000 drifting entries", drifting, min_height(drifting) + 1)
   check_proportional(100_000, 0xffff_ffff)
   check_even_shares(100_000, 0xffff_ffff)
+  check_large_pages(scattered)
 }
