@@ -71,6 +71,15 @@ pub fn longest(grid: Grid, highest: [Int]) -> List<Link> {
 // Returns the link that needs the most height, which no break can lessen, or none if there are no
 // entries. That's the first of the tallest entries, unless the first gap is taller still.
 pub fn tallest_link(columns: [Column], min_gap: Gap) -> Link? {
+  proved require every column in columns {
+    every entry in column.entries { entry.start < entry.end }
+  }
+
+  claim (result is none) == every column in columns { column.entries.size == 0 }
+  claim if result is some(link) {
+    is_required(link, columns, min_gap) and is_tallest(link, columns, min_gap)
+  }
+
   listed = grid.list_entries(columns)
   [first, second, ..] = grid.distinct_times(listed) else return none
   Listed { id, entry } = listed.max_by(item => item.entry.height) else never
@@ -113,6 +122,13 @@ pub spec fn is_required(link: Link, columns: [Column], min_gap: Int) -> Bool {
     and link.start == entry.start
     and link.end == entry.end
     and link.height == entry.height
+}
+
+// Whether no entry is taller than the link, and nor is the gap.
+pub spec fn is_tallest(link: Link, columns: [Column], min_gap: Int) -> Bool {
+  min_gap <= link.height and every column in columns {
+    every entry in column.entries { entry.height <= link.height }
+  }
 }
 
 // Whether the failure shows that these columns can't fit on its page.

@@ -1,6 +1,7 @@
 // Cuts a timetable at its breaks.
 
 import ./entries { Column, Entry }
+import ./grid { is_rising }
 
 // No time is later than this, or earlier than its negative.
 const latest: Duration = 1us * (1 << 60)
@@ -15,6 +16,12 @@ pub data Portion {
 
 // Returns the portions that aren't empty, from first to last. The breaks may be in any order.
 pub fn cut(columns: [Column], breaks: [Duration]) -> List<Portion> {
+  claim every portion in result { portion.is_cut_from(columns) }
+  claim are_in_order(result) and cover(result, columns)
+  claim every portion in result {
+    every time in breaks { time <= portion.from or portion.to <= time }
+  }
+
   var bounds = copy breaks
   bounds.extend([-latest, latest])
   bounds.sort()
@@ -23,6 +30,16 @@ pub fn cut(columns: [Column], breaks: [Duration]) -> List<Portion> {
   by_column = columns.map(column => indexes_between(bounds, column.entries))
   var found = List<Portion>()
   for at in 0..bounds.size - 1 {
+    invariant every portion in found { portion.is_cut_from(columns) and portion.to <= bounds[at] }
+    invariant are_in_order(found)
+    invariant every portion in found {
+      every time in bounds { time <= portion.from or portion.to <= time }
+    }
+
+    invariant every time: Duration {
+      if time < bounds[at] and is_busy(time, columns) { has_time(found, time) }
+    }
+
     indexes = by_column.map(lists => lists[at])
     if indexes.any(list => not list.is_empty()) {
       found.push(Portion { from: bounds[at], to: bounds[at + 1], indexes })
@@ -34,11 +51,29 @@ pub fn cut(columns: [Column], breaks: [Duration]) -> List<Portion> {
 
 // Returns a list for each bound but the last, of the entries with time between it and the next.
 fn indexes_between(bounds: [Duration], entries: [Entry]) -> List<List<Size>> {
+  proved require is_rising(bounds) and bounds.size > 1
+  proved require bounds[0] == -latest and bounds[bounds.size - 1] == latest
+  claim result.size == bounds.size - 1
+  claim every at, list in result { lists_between(list, entries, bounds[at], bounds[at + 1]) }
+
   var lists = List.filled(bounds.size - 1, List<Size>())
   for index, entry in entries {
+    invariant lists.size == bounds.size - 1
+    invariant every at, list in lists {
+      lists_between(list, entries[..index], bounds[at], bounds[at + 1])
+    }
+
     first = bounds.partition_point(bound => bound <= entry.start) - 1
     end = bounds.partition_point(bound => bound < entry.end)
-    for at in first..end { lists[at].push(index) }
+    spec before = lists
+    for at in first..end {
+      invariant lists.size == before.size
+      invariant every k, list in lists {
+        list == if first <= k < at { before[k] + [index] } else { before[k] }
+      }
+
+      lists[at].push(index)
+    }
   }
 
   lists
@@ -55,4 +90,45 @@ pub fn Portion.contents(self, columns: [Column]) -> List<Column> {
 // Each piece repeats its entry's text, so it needs the full height.
 pub fn Portion.piece_of(self, entry: Entry) -> Entry {
   Entry { start: max(entry.start, @from), end: min(entry.end, @to), height: entry.height }
+}
+
+// Whether the portion has just the entries that share some of its time, and at least one.
+pub spec fn Portion.is_cut_from(self, columns: [Column]) -> Bool {
+  @from < @to
+    and @indexes.size == columns.size
+    and (every c, column in columns { lists_between(@indexes[c], column.entries, @from, @to) })
+    and any list in @indexes { list.size > 0 }
+}
+
+spec fn lists_between(indexes: [Size], entries: [Entry], from: Duration, to: Duration) -> Bool {
+  is_rising(indexes)
+    and (every index in indexes {
+      index < entries.size and entries[index].start < to and from < entries[index].end
+    })
+    and every index, entry in entries {
+      if entry.start < to and from < entry.end { indexes.has(index) }
+    }
+}
+
+pub spec fn are_in_order(portions: [Portion]) -> Bool {
+  every j in 0..portions.size {
+    every i in 0..j { portions[i].to <= portions[j].from }
+  }
+}
+
+// Whether each moment of each entry is in some portion.
+pub spec fn cover(portions: [Portion], columns: [Column]) -> Bool {
+  every time: Duration {
+    if is_busy(time, columns) { has_time(portions, time) }
+  }
+}
+
+spec fn is_busy(time: Duration, columns: [Column]) -> Bool {
+  any column in columns {
+    any entry in column.entries { entry.start <= time < entry.end }
+  }
+}
+
+spec fn has_time(portions: [Portion], time: Duration) -> Bool {
+  any portion in portions { portion.from <= time < portion.to }
 }

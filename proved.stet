@@ -2,7 +2,10 @@
 import ./chain { Link, TooShort, is_joined }
 import ./entries { Column, Length, is_well_formed }
 import ./grid { is_boundary }
-import ./timetable { Layout, Position, are_side_by_side, left_edge, time_at_rounds_up }
+import ./timetable {
+  Layout, Page, Position, are_in_order, are_side_by_side, later_is_lower, leave_nothing_out,
+  left_edge, locate, time_at_rounds_up,
+}
 
 // Whether a position for each start and end gives every entry its height, and keeps every gap.
 pub spec fn leaves_room(place: Map<Duration, Int>, columns: [Column], min_gap: Int) -> Bool {
@@ -153,4 +156,98 @@ pub proof fn gaps_are_kept(
   claim layout.position_of(earlier) is some(above)
     and layout.position_of(later) is some(below)
     and below.whole - above.whole >= min_gap
+}
+
+// Either a piece ends its entry, or it says that it continues and the next page takes it up there.
+pub proof fn rest_is_on_next_page(pages: [Page], columns: [Column], at: Size, c: Size, k: Size) {
+  require are_in_order(pages) and leave_nothing_out(pages, columns)
+  require every page in pages { page.shows(columns) }
+  require at < pages.size and c < columns.size and k < pages[at].pieces[c].size
+
+  spec piece = pages[at].pieces[c][k]
+  claim if piece.continues_onto_next {
+    at + 1 < pages.size and any next in pages[at + 1].pieces[c] {
+      next.entry == piece.entry and next.start == piece.end and next.continues_from_previous
+    }
+  } else {
+    piece.end == columns[c].entries[piece.entry.index].end
+  }
+
+  prove if piece.continues_onto_next {
+    any page in pages { page.has_moment(c, piece.entry.index, piece.end) }
+  }
+}
+
+// Either a piece starts its entry, or it says that it continues from the page before, which left
+// off there.
+pub proof fn start_is_on_previous_page(
+  pages: [Page],
+  columns: [Column],
+  at: Size,
+  c: Size,
+  k: Size,
+) {
+  require are_in_order(pages) and leave_nothing_out(pages, columns)
+  require every page in pages { page.shows(columns) }
+  require at < pages.size and c < columns.size and k < pages[at].pieces[c].size
+
+  spec piece = pages[at].pieces[c][k]
+  claim if piece.continues_from_previous {
+    at > 0 and any previous in pages[at - 1].pieces[c] {
+      previous.entry == piece.entry and previous.end == piece.start and previous.continues_onto_next
+    }
+  } else {
+    piece.start == columns[c].entries[piece.entry.index].start
+  }
+
+  prove if piece.continues_from_previous {
+    any page in pages { page.has_moment(c, piece.entry.index, piece.start - 1us) }
+  }
+}
+
+// A page has one piece of an entry at most, and pieces on different pages share no time.
+pub proof fn nothing_is_shown_twice(pages: [Page], columns: [Column], p: Size, q: Size, c: Size) {
+  require are_in_order(pages) and every page in pages { page.shows(columns) }
+  require p <= q < pages.size and c < columns.size
+  claim every i, a in pages[p].pieces[c] {
+    every j, b in pages[q].pieces[c] {
+      if p == q { i == j or a.entry != b.entry } else { a.end <= b.start }
+    }
+  }
+}
+
+// A piece's rectangle agrees with its page's mapping, so equal times are level in every column.
+pub proof fn pieces_are_on_the_axis(
+  page: Page,
+  columns: [Column],
+  page_height: Int,
+  column_gap: Int,
+  c: Size,
+) {
+  require page.places(columns, page_height, column_gap) and c < columns.size
+  claim page.layout.position_of(page.start) == Position(0)
+  claim page.layout.position_of(page.end) == Position(page_height)
+  claim every piece in page.pieces[c] {
+    page.layout.position_of(piece.start) == Position(piece.rectangle.y)
+      and page.layout.position_of(piece.end) == Position(piece.rectangle.y + piece.rectangle.height)
+  }
+}
+
+pub proof fn later_is_further_on(pages: [Page], earlier: Duration, later: Duration) {
+  require are_in_order(pages) and earlier < later
+  claim if locate(pages, earlier) is some(first) and locate(pages, later) is some(second) {
+    first.page < second.page or (first.page == second.page and first.position < second.position)
+  }
+
+  if locate(pages, earlier) is some(first) {
+    later_is_lower(pages[first.page].layout, earlier, later)
+  }
+}
+
+pub proof fn located_time_comes_back(pages: [Page], time: Duration) {
+  claim if locate(pages, time) is some(found) {
+    pages[found.page].layout.time_at(found.position) == time
+  }
+
+  if locate(pages, time) is some(found) { time_comes_back(pages[found.page].layout, time) }
 }

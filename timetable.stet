@@ -3,7 +3,7 @@
 
 pub module
 
-part pages
+part pages, proofs/pages
 
 import ./axis { Axis }
 import ./breaks

@@ -1,0 +1,90 @@
+// `lay_out` only sees a portion's contents. This ties what it gives to the caller's entries.
+
+part of timetable
+
+// Whether the page has a piece for each of the portion's entries, with its rectangle in the layout.
+spec fn Page.is_made_from(self, portion: Portion, columns: [Column], contents: [Column]) -> Bool {
+  portion.is_cut_from(columns)
+    and contents.size == columns.size
+    and @pieces.size == columns.size
+    and @layout.rectangles.size == columns.size
+    and every c, column in columns {
+      contents[c].width == column.width
+        and contents[c].entries.size == portion.indexes[c].size
+        and @pieces[c].size == portion.indexes[c].size
+        and @layout.rectangles[c].size == portion.indexes[c].size
+        and every k, piece in @pieces[c] {
+          whole = column.entries[portion.indexes[c][k]]
+          piece.entry.column == c
+            and piece.entry.index == portion.indexes[c][k]
+            and piece.is_of(whole, portion.from, portion.to)
+            and piece.start == contents[c].entries[k].start
+            and piece.end == contents[c].entries[k].end
+            and whole.height == contents[c].entries[k].height
+            and piece.rectangle == @layout.rectangles[c][k]
+        }
+    }
+}
+
+proof fn page_shows_portion(page: Page, portion: Portion, columns: [Column], contents: [Column]) {
+  require page.is_made_from(portion, columns, contents)
+  require lists_times(page.layout.axis.times, contents)
+  claim portion.from <= page.start and page.end <= portion.to
+  claim page.shows(columns)
+  claim page.has_all_between(portion.from, portion.to, columns)
+
+  prove grid.is_boundary(page.start, contents) and grid.is_boundary(page.end, contents)
+  prove every c, pieces in page.pieces {
+    every k in 0..pieces.size {
+      page.start <= contents[c].entries[k].start and contents[c].entries[k].end <= page.end
+    }
+  }
+
+  prove any pieces in page.pieces {
+    any piece in pieces { piece.start == page.start }
+  }
+
+  prove any pieces in page.pieces {
+    any piece in pieces { piece.end == page.end }
+  }
+}
+
+proof fn page_places_pieces(
+  page: Page,
+  portion: Portion,
+  columns: [Column],
+  contents: [Column],
+  page_height: Int,
+  column_gap: Int,
+) {
+  require page.is_made_from(portion, columns, contents)
+  require page.layout.places(contents, page_height) and page.layout.fills(contents, page_height)
+  require are_side_by_side(page.layout.rectangles, contents, column_gap)
+  claim page.places(columns, page_height, column_gap)
+
+  prove every c in 0..columns.size {
+    left_edge(contents, c, column_gap) == left_edge(columns, c, column_gap)
+  } by {
+    same_left_edge(contents, columns, c, column_gap)
+  }
+}
+
+proof fn same_left_edge(a: [Column], b: [Column], c: Int, column_gap: Int) {
+  require 0 <= c <= a.size
+    and a.size == b.size
+    and every at in 0..a.size { a[at].width == b[at].width }
+  claim left_edge(a, c, column_gap) == left_edge(b, c, column_gap)
+
+  if c > 0 { same_left_edge(a, b, c - 1, column_gap) }
+}
+
+// Whether the page has each moment of each entry that's between two times.
+spec fn Page.has_all_between(self, from: Duration, to: Duration, columns: [Column]) -> Bool {
+  every c, column in columns {
+    every i, entry in column.entries {
+      every time: Duration {
+        if entry.start <= time < entry.end and from <= time < to { @has_moment(c, i, time) }
+      }
+    }
+  }
+}
