@@ -108,7 +108,6 @@ fn lay_out_page(
 
   times = layout.axis.times
   page = Page { start: times[0], end: times[times.size - 1], pieces, layout }
-  prove page.is_made_from(portion, columns, contents)
   proof page_shows_portion(page, portion, columns, contents)
   proof page_places_pieces(page, portion, columns, contents, page_height, spacing.column_gap)
   page

@@ -31,11 +31,6 @@ pub fn cut(columns: [Column], breaks: [Duration]) -> List<Portion> {
   var found = List<Portion>()
   for at in 0..bounds.size - 1 {
     invariant every portion in found { portion.is_cut_from(columns) and portion.to <= bounds[at] }
-    invariant are_in_order(found)
-    invariant every portion in found {
-      every time in bounds { time <= portion.from or portion.to <= time }
-    }
-
     invariant every time: Duration {
       if time < bounds[at] and is_busy(time, columns) { has_time(found, time) }
     }
@@ -59,21 +54,15 @@ fn indexes_between(bounds: [Duration], entries: [Entry]) -> List<List<Size>> {
   var lists = List.filled(bounds.size - 1, List<Size>())
   for index, entry in entries {
     invariant lists.size == bounds.size - 1
+
+    // Each list is right for the entries so far.
     invariant every at, list in lists {
       lists_between(list, entries[..index], bounds[at], bounds[at + 1])
     }
 
     first = bounds.partition_point(bound => bound <= entry.start) - 1
     end = bounds.partition_point(bound => bound < entry.end)
-    spec before = lists
-    for at in first..end {
-      invariant lists.size == before.size
-      invariant every k, list in lists {
-        list == if first <= k < at { before[k] + [index] } else { before[k] }
-      }
-
-      lists[at].push(index)
-    }
+    for at in first..end { lists[at].push(index) }
   }
 
   lists

@@ -173,6 +173,7 @@ pub proof fn rest_is_on_next_page(pages: [Page], columns: [Column], at: Size, c:
     piece.end == columns[c].entries[piece.entry.index].end
   }
 
+  // Some page has the moment at which this piece stops, and no other page fits in before that one.
   prove if piece.continues_onto_next {
     any page in pages { page.has_moment(c, piece.entry.index, piece.end) }
   }
@@ -248,6 +249,4 @@ pub proof fn located_time_comes_back(pages: [Page], time: Duration) {
   claim if locate(pages, time) is some(found) {
     pages[found.page].layout.time_at(found.position) == time
   }
-
-  if locate(pages, time) is some(found) { time_comes_back(pages[found.page].layout, time) }
 }

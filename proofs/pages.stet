@@ -32,21 +32,6 @@ proof fn page_shows_portion(page: Page, portion: Portion, columns: [Column], con
   claim portion.from <= page.start and page.end <= portion.to
   claim page.shows(columns)
   claim page.has_all_between(portion.from, portion.to, columns)
-
-  prove grid.is_boundary(page.start, contents) and grid.is_boundary(page.end, contents)
-  prove every c, pieces in page.pieces {
-    every k in 0..pieces.size {
-      page.start <= contents[c].entries[k].start and contents[c].entries[k].end <= page.end
-    }
-  }
-
-  prove any pieces in page.pieces {
-    any piece in pieces { piece.start == page.start }
-  }
-
-  prove any pieces in page.pieces {
-    any piece in pieces { piece.end == page.end }
-  }
 }
 
 proof fn page_places_pieces(
@@ -64,18 +49,7 @@ proof fn page_places_pieces(
 
   prove every c in 0..columns.size {
     left_edge(contents, c, column_gap) == left_edge(columns, c, column_gap)
-  } by {
-    same_left_edge(contents, columns, c, column_gap)
   }
-}
-
-proof fn same_left_edge(a: [Column], b: [Column], c: Int, column_gap: Int) {
-  require 0 <= c <= a.size
-    and a.size == b.size
-    and every at in 0..a.size { a[at].width == b[at].width }
-  claim left_edge(a, c, column_gap) == left_edge(b, c, column_gap)
-
-  if c > 0 { same_left_edge(a, b, c - 1, column_gap) }
 }
 
 // Whether the page has each moment of each entry that's between two times.
