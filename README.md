@@ -1,6 +1,7 @@
 # timetable
 Lays out columns of timed entries on one shared time axis. The axis stretches where a short entry
-needs room for its text, and is squeezed where nothing happens. Simultaneous moments stay level.
+needs room for its text, and is squeezed where nothing happens. Simultaneous moments stay level. A
+long timetable can run over [several pages](#several-pages).
 
     09:00  +------------------------+
            | Keynote: Time flies    |
@@ -74,9 +75,79 @@ proportional scale fits, that's the result, rounded to whole units.
 `hour_marks` lists every hour however short the page is, which takes 200 MB for a thousand years. So
 pass one if the times come from outside.
 
+## Several pages
+`lay_out_pages` takes the same columns, page height and spacing, and returns a list of pages. Here
+two staggered rooms need more than a page of 100, and the second day is given a page of its own.
+
+```stet
+import local/timetable { Column, Entry, lay_out_pages, locate }
+
+fn main() {
+  keynote = Entry { start: 9h, end: 10h, height: 60 }
+  panel = Entry { start: 10h, end: 11h, height: 60 }
+  farewell = Entry { start: 33h, end: 34h, height: 20 }
+  workshop = Entry { start: 9h + 30m, end: 10h + 30m, height: 60 }
+  columns = [Column { entries: [keynote, panel, farewell] }, Column { entries: [workshop] }]
+  titles = [["Keynote", "Panel", "Farewell"], ["Workshop"]]
+
+  pages = lay_out_pages(columns, 100, named_breaks: [24h])
+  for page in pages {
+    Console.print("From hour {page.start / 1h} to {page.end / 1h}")
+    for pieces in page.pieces {
+      for piece in pieces {
+        title = titles[piece.entry.column][piece.entry.index]
+        note = if piece.continues_from_previous { " (continued)" } else { "" }
+        box = piece.rectangle
+        Console.print("  {box.y} to {box.y + box.height}: {title}{note}")
+      }
+    }
+  }
+
+  if locate(pages, 10h + 30m) is some(now) {
+    Console.print("10:30 is on pages[{now.page}], at {now.position.whole}")
+  }
+}
+```
+
+    From hour 9 to 10
+      0 to 100: Keynote
+      40 to 100: Workshop
+    From hour 10 to 11
+      0 to 100: Panel
+      0 to 60: Workshop (continued)
+    From hour 33 to 34
+      0 to 100: Farewell
+    10:30 is on pages[1], at 60
+
+| Call | What it gives |
+|-|-|
+| `lay_out_pages(columns, page_height, spacing, named_breaks)` | A list of `Page`s, none of them empty. The last two can be left out. |
+| `page.start`, `page.end` | The page's first start and last end, at its top and bottom. Idle time at a break is on no page. |
+| `page.pieces[c]` | What the page shows of `columns[c]`, in your order. Each `Piece` has its `rectangle`, your `entry`'s `column` and `index`, its own `start` and `end`, `continues_from_previous` and `continues_onto_next`. |
+| `page.layout` | The `Layout` that those pieces would have alone, for the page's `squeezed`, `hour_marks`, `position_of` and `time_at`. Its `rectangles` are numbered as `pieces` are, and not as your entries. |
+| `locate(pages, time)` | The index of a time's `page` and its `position` there, or none if it's on no page. A time that ends one page and starts the next is on the later one. |
+
+An entry that runs across a break is cut there. Every piece gets the full measured height, so you
+can repeat the text in each.
+
+Named breaks may be in any order, and divide the timetable into parts. A part that doesn't fit is
+broken at entries' starts and ends, in the way that has:
+1. the fewest cuts, counting an entry once for each break that it crosses;
+2. then the fewest pages;
+3. then the least height needed by the part's fullest page;
+4. then the latest end to the first page, then to the second, and so on.
+
+`BadEntry` comes first, as it does for `lay_out`. A page is only `TooShort` if it's shorter than an
+entry or than `min_gap`. The `chain` is then one link: the first of the tallest entries, or if
+`min_gap` is greater still, the gap between the first two start or end times.
+
+On pages of 780, 10,000 random entries in four columns take about 0.02 s, and a million take 2 s.
+Thousands of columns are slower: 10,000 entries that are nested, each in its own column, take up to
+5 s.
+
 ## What's proved
-These hold for any input on which `lay_out` returns, as long as memory doesn't run out. The claims
-are in timetable.stet and proved.stet.
+These hold for any input on which `lay_out` or `lay_out_pages` returns, as long as memory doesn't
+run out. The claims are in timetable.stet, pages.stet and proved.stet.
 
 **The layout**
 - Every entry gets at least its measured height, and lies between the page's top and bottom.
@@ -106,7 +177,7 @@ are in timetable.stet and proved.stet.
   entry starts or ends rank above the others, and otherwise the earlier hour does.
 - `hour_marks` always finishes. It can't panic, and nor can `position_of` or `time_at`.
 
-**Refusals**
+**Refusals of one page**
 - `BadEntry` is the answer of `lay_out` and of `min_height` exactly when an entry doesn't end after
   it starts, or two in a column overlap. The entries that it names have that fault.
 - Otherwise `lay_out` succeeds on a page of `min_height` or more, and fails with `TooShort` on any
@@ -116,13 +187,33 @@ are in timetable.stet and proved.stet.
   of gaps between their times, and adds up to `needed`. No other placing of the times could have
   fitted.
 
+**Several pages**
+- Nothing is lost or shown twice. An entry's pieces cover exactly its time, in order, on consecutive
+  pages, and each says truly whether it continues from the page before and onto the next.
+- Every piece gets at least its entry's measured height, lies between the page's top and bottom, and
+  has its column's `x` and width. Its top and bottom are the positions of its start and end.
+- Each page starts with a piece at its top and ends with one at its bottom, so none is empty. No
+  page runs across a named break.
+- `locate` finds just the times from a page's start to its end, on the last page that has them, and
+  can't panic. A later time is lower on the same page or is on a later page, and that page's
+  `time_at` turns the position back into the time.
+- `BadEntry` is the answer exactly when it is for `lay_out`, and the entries that it names have that
+  fault. Otherwise `TooShort` is the answer exactly when there's an entry, and the page is shorter
+  than one or than `min_gap`. Its `needed` is the greatest of those, and its chain is one entry or
+  gap of that height.
+
 ## What's only tested
+- Which breaks are chosen, and so that no entry is cut if all could have been kept whole. Timetables
+  with up to 13 start and end times are compared with a model that tries every way to break them.
+  That each chosen page fits is checked on every call: `lay_out_pages` would panic if one didn't.
+- That a page's `layout` is just what `lay_out` gives for its pieces. Its gaps, its proportions and
+  its squeezed stretches rest on that.
 - How spare room is spent when a proportional scale doesn't fit. That's worked out in floats, and
   the proofs above hold whatever it proposes. Layouts of up to 24 entries are compared with a slow,
   plain model, and one of 100,000 with a known answer. Each edge has to be within half a unit of its
   exact place, or 0.6 on a page that's billions tall.
 - Which bad entry is named when there are several, and that a chain names an entry rather than a gap
-  that ties with it.
+  that ties with it. For several pages, which entry or gap is named.
 - `to_float()`, the default sizes, and the wording of failures.
-- That `lay_out` and `min_height` finish without a panic. Some of their indexes and sums are checked
-  at run time.
+- That `lay_out`, `lay_out_pages` and `min_height` finish without a panic. Some of their indexes and
+  sums are checked at run time.
