@@ -71,7 +71,7 @@ pub fn lay_out_pages(
   })
 
   portions.cut(columns, named_breaks + chosen)
-    .map(portion => { lay_out_page(portion, columns, page_height, spacing) })
+    .map(portion => lay_out_page(portion, columns, page_height, spacing))
 }
 
 fn lay_out_page(
