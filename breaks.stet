@@ -27,13 +27,13 @@ data Way { cost: Cost, from: Size }
 // fewest pages, then the least height for the fullest page, and then they're as late as they can
 // be. The page has to be tall enough for each of the grid's needs alone.
 pub fn choose(grid: Grid, page_height: Int) -> List<Duration> {
+  tallest = grid.needs.map(need => need.height).max() else return []
   boundaries = boundaries_of(grid)
   last = boundaries.size - 1
   var ways = best_ways(grid, boundaries, page_height)
 
   // The pages are evened out by finding the shortest page on which the cost is no greater.
-  var too_short = (grid.needs.map(need => need.height).max() else return []) - 1
-  var enough = page_height
+  var too_short = tallest - 1, enough = page_height
   while enough - too_short > 1 {
     height = (too_short + enough) / 2
     trial = best_ways(grid, boundaries, height)

@@ -16,6 +16,10 @@ test "a timetable that fits isn't broken" {
   expect breaks_for([talks(4, 40)], each(160, 0xffff_ffff)).is_empty()
 }
 
+test "a timetable with no entries has no breaks" {
+  expect breaks_for([column([])], each(0, 100)).is_empty()
+}
+
 test "pages are kept even, and otherwise end as late as they can" {
   expect breaks_for([talks(4, 40)], 120) == [11h]
   expect breaks_for([talks(3, 40)], 100) == [11h]
