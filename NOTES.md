@@ -4,7 +4,7 @@
 There are none.
 
 ## Rules that must always hold
-Where there are several pages, 1 to 4 and 6 hold on each.
+Where there are several pages, 1 to 4, 6 and 10 hold on each.
 
 1. Things that happen at the same time are level, in every column.
 2. A later time is always lower on the same page, or on a later page.
@@ -12,11 +12,15 @@ Where there are several pages, 1 to 4 and 6 hold on each.
 4. Nothing runs off the page, and no entry covers another.
 5. I'm only told that the page is too short when nothing could fit, and then I'm shown a chain of
    my entries and gaps that adds up to more than the page.
-6. Spare room goes to the most squeezed time first. If a proportional scale fits, I get it.
+6. Spare room goes to the most squeezed time first, but for idle stretches that have reached my
+   idle limit. If a proportional scale fits, and keeps that limit, I get it.
 7. Going from a time to its page and position and back gives me the same time.
 8. Nothing is lost or shown twice: an entry's pieces cover exactly its time, in order, on
    consecutive pages.
 9. No entry is cut, except at a break that I named, if they could all have been kept whole.
+10. Spare room never makes an idle stretch taller than my limit, not even by rounding.
+11. Setting a limit never turns a timetable that fits into one that doesn't, and never moves a page
+    break.
 
 ## Other rules
 - Entries that overlap within a column are refused, and two of them are named. Putting them side by
@@ -26,8 +30,8 @@ Where there are several pages, 1 to 4 and 6 hold on each.
 - A "gap" is the least distance between two different start or end times, which is `min_gap`.
   Back-to-back entries touch. A caller who wants space between them adds it to the measured heights.
 - "Closer to proportional" means that the stretch with the least room per minute gets as much as it
-  can, then the next does, and so on. Idle time counts like any other, so a night between two days
-  on one page takes its share of the spare room.
+  can, then the next does, and so on. Idle time counts like any other until it reaches the idle
+  limit, so with no limit, a night between two days on one page takes its share of the spare room.
 - Only time that's idle in every column is reported as squeezed. A long entry with little room
   isn't.
 - There's no limit on the hour marks. With no `min_spacing`, every hour is listed, so one entry with
@@ -50,6 +54,17 @@ Where there are several pages, 1 to 4 and 6 hold on each.
 - A bad entry is reported before a short page, and only the first that's found.
 - With no entries, any page will do, and there are no marks and no mapped times. An empty column
   still takes its width.
+
+### The idle limit
+- An idle stretch runs from one start or end time to the next, with no entry in any column. The
+  limit applies to each on its own. The room that it would have had goes to the rest, so the page is
+  still filled.
+- Any length is a limit, even 0. One that's less than `min_gap` acts as `min_gap`, since the gap is
+  needed room and not spare room, and a later time has to be lower.
+- If no idle stretch would have passed the limit, the layout is the same as without it. That goes by
+  the whole units of that layout, so a stretch whose 20.3 was rounded to 20 hasn't passed 20.
+- A stretch at the limit is squeezed by the same test as any other, against its share of the whole
+  page.
 
 ### Several pages
 - A break falls at one time in every column: an entry's start or end, or a time that the caller
