@@ -4,32 +4,19 @@ part proofs/squeezed
 
 import ./axis { Axis, Stretch }
 import ./entries { Column }
-import ./grid { Grid, Need, has_needs_for, is_called_for }
+import ./grid { Grid, has_needs_for, is_called_for }
+import ./idle { is_idle, is_spanned }
 
 // The axis has to have the grid's times.
 pub fn find(grid: Grid, scale: Axis) -> List<Stretch> {
   require scale.times.size == grid.times.size
   claim lists_unspanned(result, grid, scale, grid.times.size - 1)
 
-  // For each time, the index of the latest end of the entries that start then.
-  var latest_ends = List.filled(grid.times.size, 0)
-  for at, need in grid.needs {
-    invariant latest_ends.size == grid.times.size and are_latest_ends(latest_ends, grid.needs[..at])
-
-    if need.entry is not none {
-      latest_ends[need.from] = max(latest_ends[need.from], need.to)
-    }
-  }
-
-  var found = List<Stretch>(), busy_until = 0
-  for at in 0..grid.times.size - 1 {
-    invariant every from in 0..at { latest_ends[from] <= busy_until }
-    invariant busy_until == 0 or any from in 0..at { latest_ends[from] == busy_until }
+  var found = List<Stretch>()
+  for at, is_unused in idle.find(grid) {
     invariant lists_unspanned(found, grid, scale, at)
 
-    busy_until = max(busy_until, latest_ends[at])
-    prove (busy_until > at) == is_spanned(at, grid.needs)
-    if busy_until <= at and is_squeezed(scale.stretch(at), scale) { found.push(scale.stretch(at)) }
+    if is_unused and is_squeezed(scale.stretch(at), scale) { found.push(scale.stretch(at)) }
   }
 
   found
@@ -56,18 +43,13 @@ pub spec fn lists_squeezed(found: [Stretch], columns: [Column], scale: Axis) -> 
     })
     and every at in 0..scale.times.size - 1 {
       found.has(scale.stretch(at))
-        == (is_idle(scale.stretch(at), columns) and lacks_share(scale.stretch(at), scale))
+        == (is_idle(scale.times[at], scale.times[at + 1], columns)
+          and lacks_share(scale.stretch(at), scale))
     }
 }
 
 spec fn is_in_order(stretches: [Stretch]) -> Bool {
   every i in 1..stretches.size { stretches[i - 1].end <= stretches[i].start }
-}
-
-spec fn is_idle(stretch: Stretch, columns: [Column]) -> Bool {
-  every column in columns {
-    every entry in column.entries { entry.end <= stretch.start or stretch.end <= entry.start }
-  }
 }
 
 // Whether one more unit would still give a stretch no more of the axis's height than it has of the

@@ -1,0 +1,41 @@
+// Finds the stretches in which no column has an entry.
+
+part proofs/idle
+
+import ./entries { Column }
+import ./grid { Grid, Need, has_needs_for, is_called_for }
+
+// Returns, for each time but the last, whether it's idle from then until the next.
+pub fn find(grid: Grid) -> List<Bool> {
+  claim marks_unspanned(result, grid)
+
+  // For each time, the index of the latest end of the entries that start then.
+  var latest_ends = List.filled(grid.times.size, 0)
+  for at, need in grid.needs {
+    invariant latest_ends.size == grid.times.size and are_latest_ends(latest_ends, grid.needs[..at])
+
+    if need.entry is not none {
+      latest_ends[need.from] = max(latest_ends[need.from], need.to)
+    }
+  }
+
+  var found = List<Bool>(), busy_until = 0
+  for at in 0..grid.times.size - 1 {
+    invariant every from in 0..at { latest_ends[from] <= busy_until }
+    invariant busy_until == 0 or any from in 0..at { latest_ends[from] == busy_until }
+    invariant found.size == at and every i in 0..at { found[i] == not is_spanned(i, grid.needs) }
+
+    busy_until = max(busy_until, latest_ends[at])
+    prove (busy_until > at) == is_spanned(at, grid.needs)
+    found.push(busy_until <= at)
+  }
+
+  found
+}
+
+// Whether no entry has any of the time between these two.
+pub spec fn is_idle(start: Duration, end: Duration, columns: [Column]) -> Bool {
+  every column in columns {
+    every entry in column.entries { entry.end <= start or end <= entry.start }
+  }
+}
