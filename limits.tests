@@ -1,0 +1,25 @@
+import ./entries { Column }
+import ./idle
+import ./samples { column, entry }
+
+fn reached_in(columns: [Column], limit: Length, page_height: Length) -> List<Size> {
+  day = Grid(columns, 1)
+  reached(day, idle.find(day), limit, page_height).keys().sorted()
+}
+
+test "as the page grows, the night reaches the limit, then lunch, and then the coffee break" {
+  days = [column([9h, 10h + 15m, 12h + 15m, 33h].map(start => entry(start, start + 1h, 20)))]
+  expect reached_in(days, 40, 122) == []
+  expect reached_in(days, 40, each(124, 249)) == [5]
+  expect reached_in(days, 40, each(250, 759)) == [3, 5]
+  expect reached_in(days, 40, each(760, 0xffff_ffff)) == [1, 3, 5]
+}
+
+test "a tall entry leaves less room for an idle stretch to reach the limit" {
+  day = [column([entry(9h, 10h, 0), entry(11h, 12h, 0)]), column([entry(9h, 10h, 100)])]
+  expect reached_in(day, 10, 119) == []
+  expect reached_in(day, 10, 120) == [1]
+}
+
+expect reached_in([column([entry(9h, 10h, 0)])], 1, 100) == []
+expect reached_in([], 1, 100) == []
