@@ -1,6 +1,8 @@
 import ./entries { Column }
 import ./idle
-import ./samples { column, entry }
+import ./model
+import ./proportion
+import ./samples { Plan, SmallGap, SmallLimit, column, columns_of, entry }
 
 fn reached_in(columns: [Column], limit: Length, page_height: Length) -> List<Size> {
   day = Grid(columns, 1)
@@ -23,3 +25,20 @@ test "a tall entry leaves less room for an idle stretch to reach the limit" {
 
 expect reached_in([column([entry(9h, 10h, 0)])], 1, 100) == []
 expect reached_in([], 1, 100) == []
+
+test "holding the stretches that reach the limit gives the plain model's positions, rounded" (
+  plan: Plan,
+  min_gap: SmallGap,
+  above_gap: SmallLimit,
+  spare: u8,
+) {
+  set_time_limit(120s)
+  columns = columns_of(plan)
+  day = Grid(columns, min_gap)
+  limit = min_gap + above_gap
+  page_height = model.shortest_page(columns, min_gap) + 2 * Int(spare)
+  wished = proportion.wishes(day, page_height, reached(day, idle.find(day), limit, page_height))
+  exact = model.fairest_positions(columns, min_gap, page_height, limit)
+  expect wished.size == exact.size
+  for at, y in exact { expect (F64(wished[at]) - y).abs() <= 0.5001 }
+}

@@ -29,12 +29,21 @@ pub fn shortest_page(columns: [Column], min_gap: Int) -> Int {
   y.values().max() else 0
 }
 
+pub fn is_idle(columns: [Column], start: Duration, end: Duration) -> Bool {
+  not columns.any(column => column.entries.any(entry => entry.start < end and start < entry.end))
+}
+
 // Says that `y[to] - y[from] >= distance`.
 data Rule { from: Int, to: Int, distance: F64 }
 
 // Returns the exact positions at which the smallest scale of any stretch is as large as it can be,
-// then the next smallest, and so on.
-pub fn fairest_positions(columns: [Column], min_gap: Int, page_height: Int) -> List<F64> {
+// then the next smallest, and so on. Spare room takes no idle stretch past the limit.
+pub fn fairest_positions(
+  columns: [Column],
+  min_gap: Int,
+  page_height: Int,
+  idle_limit: Int? = none,
+) -> List<F64> {
   times = times_in(columns)
   if times.is_empty() { return [] }
 
@@ -42,6 +51,10 @@ pub fn fairest_positions(columns: [Column], min_gap: Int, page_height: Int) -> L
   var rules: List<Rule> = [Rule { from: last, to: 0, distance: -F64(page_height) }]
   for at in 0..last {
     rules.push(Rule { from: at, to: at + 1, distance: F64(min_gap) })
+    if idle_limit is some(limit) and is_idle(columns, times[at], times[at + 1]) {
+      // The gap isn't spare room. The hair more keeps floats from setting these two rules at odds.
+      rules.push(Rule { from: at + 1, to: at, distance: -F64(max(limit, min_gap)) - 1e-10 })
+    }
   }
 
   for column in columns {
@@ -77,11 +90,13 @@ pub fn fairest_positions(columns: [Column], min_gap: Int, page_height: Int) -> L
 
 fn stretch_rule(at: Int, distance: F64) -> Rule { Rule { from: at, to: at + 1, distance } }
 
-// Moves positions down until they keep the rules. If the first has to move, they never will.
+// Moves positions down until they keep the rules. If the first has to move, they never will. Nor
+// will they if they're still moving after a pass for each position, as when a stretch has to be a
+// little over its limit.
 fn solve(rules: [Rule], count: Int) -> List<F64>? {
-  var y = List.filled(count, 0.0), has_moved = true
-  while has_moved {
-    has_moved = false
+  var y = List.filled(count, 0.0)
+  for _ in 0..=count {
+    var has_moved = false
     for rule in rules {
       if y[rule.from] + rule.distance > y[rule.to] {
         y[rule.to] = y[rule.from] + rule.distance
@@ -90,9 +105,10 @@ fn solve(rules: [Rule], count: Int) -> List<F64>? {
     }
 
     if y[0] > 0.0 { return none }
+    if not has_moved { return y }
   }
 
-  y
+  none
 }
 
 // Returns the hours to mark, out of all the hours and their positions. Each in turn is kept unless

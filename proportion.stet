@@ -6,13 +6,15 @@
 //
 // This works in floats, so it only proposes. `positions.settle` makes sure that the needs are met.
 
+import ./entries { Length }
 import ./grid { Grid }
 
 // Rounding errors are taken to be less than this share of the page.
 const relative_tolerance = 1e-11
 
-// A need, which grows with the scale if it's for a stretch. An entry's `micros` is 0.
-data Spring { from: Size, to: Size, height: F64, micros: F64 }
+// A need, which grows with the scale if it's for a stretch. The `micros` of an entry, or of a
+// stretch that's held at one height, is 0.
+data Spring { from: Size, to: Size, height: F64, micros: F64, is_stretch: Bool }
 
 // A distance that depends on the scale.
 data Reach { fixed: F64, micros: F64 }
@@ -26,8 +28,9 @@ data Window {
 }
 
 // Returns a position for each time, so that the most squeezed stretch is squeezed as little as it
-// can be, then the next, and so on. The page has to be tall enough for the grid's needs.
-pub fn wishes(grid: Grid, page_height: Int) -> List<Int> {
+// can be, then the next, and so on. `held` has the heights of any idle stretches that don't grow,
+// under the indexes of their starts. The page has to be tall enough for those and the grid's needs.
+pub fn wishes(grid: Grid, page_height: Int, held: Map<Size, Length> = Map()) -> List<Int> {
   if grid.times.is_empty() { return [] }
 
   page = F64(page_height)
@@ -36,7 +39,7 @@ pub fn wishes(grid: Grid, page_height: Int) -> List<Int> {
   windows[0].pin_at(0.0)
   windows[windows.size - 1].pin_at(page)
 
-  var sections: List<List<Spring>> = [springs_of(grid)]
+  var sections: List<List<Spring>> = [springs_of(grid, held)]
   while sections.pop() is some(section) {
     // No scale can be larger than a whole page for each microsecond.
     scale = largest_scale(section, edit windows, page)
@@ -51,11 +54,16 @@ pub fn wishes(grid: Grid, page_height: Int) -> List<Int> {
   )
 }
 
-fn springs_of(grid: Grid) -> List<Spring> {
+fn springs_of(grid: Grid, held: Map<Size, Length>) -> List<Spring> {
   grid.needs.map(need => {
+    is_stretch = need.entry is none
+    if is_stretch and held.get(need.from) is some(height) {
+      return Spring { from: need.from, to: need.to, height: F64(height), micros: 0.0, is_stretch }
+    }
+
     duration = grid.times[need.to].micros() - grid.times[need.from].micros()
-    micros = if need.entry is none { F64(duration) } else { 0.0 }
-    Spring { from: need.from, to: need.to, height: F64(need.height), micros }
+    micros = if is_stretch { F64(duration) } else { 0.0 }
+    Spring { from: need.from, to: need.to, height: F64(need.height), micros, is_stretch }
   })
 }
 
@@ -72,7 +80,7 @@ fn Spring.reach(self, scale: F64) -> Reach {
 fn Spring.is_undecided(self, windows: [Window]) -> Bool {
   from = windows[@from]
   to = windows[@to]
-  if @micros > 0.0 { return not (from.is_pinned and to.is_pinned) }
+  if @is_stretch { return not (from.is_pinned and to.is_pinned) }
   not from.is_pinned and not to.is_pinned and to.top - from.bottom < @height
 }
 

@@ -26,6 +26,13 @@ test "within a tall entry, a stretch that needs more gets it, and the others sha
   expect wishes_for([tall, short], 220) == [0, 10, 80, 120, 220]
 }
 
+test "a held stretch keeps its height, and the others share the rest" {
+  days = Grid([column([entry(9h, 10h, 0), entry(11h, 12h, 0), entry(33h, 35h, 0)])], 1)
+  expect wishes(days, 120, Map.of_pairs([(3, 20)])) == [0, 20, 40, 60, 80, 120]
+  expect wishes(days, 120, Map.of_pairs([(1, 20), (3, 20)])) == [0, 20, 40, 60, 80, 120]
+  expect wishes(days, 440, Map.of_pairs([(1, 20), (3, 20)])) == [0, 100, 120, 220, 240, 440]
+}
+
 test "rounding doesn't pile up at one end" {
   hours = column(List.filled_by(4, at => entry(1h * at, 1h * (at + 1), 0)))
   expect wishes_for([hours], 10) == [0, 3, 5, 8, 10]

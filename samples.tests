@@ -11,6 +11,7 @@ pub fn column(entries: [Entry]) -> Column { Column { entries } }
 pub data Slot { wait: Wait, length: Steps, height: Height }
 
 pub type SmallGap = Int where 1 <= it <= 8
+pub type SmallLimit = Int where 0 <= it <= 40
 
 type Wait = Int where 0 <= it <= 4
 type Steps = Int where 1 <= it <= 9
