@@ -1,7 +1,5 @@
 import ./entries { Column }
-import ./idle
 import ./model
-import ./proportion
 import ./samples { Plan, SmallGap, SmallLimit, column, columns_of, entry }
 
 fn reached_in(columns: [Column], limit: Length, page_height: Length) -> List<Size> {
@@ -25,6 +23,11 @@ test "a tall entry leaves less room for an idle stretch to reach the limit" {
 
 expect reached_in([column([entry(9h, 10h, 0)])], 1, 100) == []
 expect reached_in([], 1, 100) == []
+
+test "what's over the limit goes to the entries below" {
+  is_idle = [false, true, false, true, false]
+  expect trim([0, 30, 51, 90, 109, 200], is_idle, 20) == [0, 30, 50, 90, 109, 200]
+}
 
 test "holding the stretches that reach the limit gives the plain model's positions, rounded" (
   plan: Plan,

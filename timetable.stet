@@ -10,6 +10,7 @@ import ./breaks
 import ./chain
 import ./entries { is_well_formed }
 import ./grid { Grid, lists_times }
+import ./limits
 import ./marks
 import ./portions { Portion }
 import ./positions { extent, is_highest, meets }
@@ -34,6 +35,9 @@ pub data Spacing {
   min_gap: Gap = 1,
   // The distance from each column's right edge to the next one's left.
   column_gap: Length = 0,
+  // The height at which a stretch with no entry in any column stops getting spare room. It still
+  // gets `min_gap`, even if this is less.
+  idle_limit: Length? = none,
 }
 
 // The page's top left corner is at 0, 0, and `y` grows downward.
@@ -81,7 +85,11 @@ pub fn lay_out(columns: [Column], page_height: Length, spacing: Spacing = Spacin
   }
 
   proof shares.fit_covers_needs(times, columns, page_height, spacing.min_gap)
-  settled = place_times(times, highest, page_height)
+  var settled = place_times(times, highest, page_height)
+  if spacing.idle_limit is some(limit) {
+    settled = limits.apply(times, highest, page_height, max(limit, spacing.min_gap), settled)
+  }
+
   proof positions.needs_keep_order(times, settled)
   scale = Axis(times.times, settled)
   idle = squeezed.find(times, scale)
