@@ -137,6 +137,18 @@ test "a bad entry is refused before a short page, even if a break would part it 
   )
 }
 
+test "the idle limit applies on each page, and leaves the breaks where they were" {
+  columns = [column([entry(9h, 10h, 40), entry(12h, 13h, 40), entry(33h, 34h, 40)])]
+  unlimited = lay_out_pages(columns, 100)
+  expect spans(unlimited) == [(9h, 13h), (33h, 34h)]
+  expect unlimited.map(page => page.edges()) == [[(0, 40), (60, 100)], [(0, 100)]]
+
+  pages = lay_out_pages(columns, 100, Spacing { idle_limit: 10 })
+  expect spans(pages) == [(9h, 13h), (33h, 34h)]
+  expect pages.map(page => page.edges()) == [[(0, 45), (55, 100)], [(0, 100)]]
+  expect locate(pages, 10h + 36m) == Location { page: 0, position: Position(48) }
+}
+
 // A short day, with everything else that `lay_out_pages` takes.
 data Job { columns: List<Column>, page_height: Length, spacing: Spacing, named: List<Duration> }
 
@@ -162,6 +174,18 @@ test "the pages are the plain model's, each laid out as it would be alone" (seed
         lay_out(model.between(job.columns, page.start, page.end), job.page_height, job.spacing)
       expect page.layout == alone
       expect page.pieces.map(pieces => pieces.map(piece => piece.rectangle)) == alone.rectangles
+    }
+  }
+}
+
+test "an idle limit moves no break, and each page is laid out as it would be alone" (seed: u32) {
+  for job in jobs(seed) {
+    spacing = Spacing { ..job.spacing, idle_limit: each(0, 2, 5) }
+    pages = Job { ..job, spacing }.pages()
+    expect pages.map(page => page.shown()) == job.pages().map(page => page.shown())
+    for page in pages {
+      contents = model.between(job.columns, page.start, page.end)
+      expect page.layout == lay_out(contents, job.page_height, spacing)
     }
   }
 }

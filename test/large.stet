@@ -1,6 +1,6 @@
 // Lays out far more than a real program has, checks the result, and logs how long it took.
 import random
-import timetable { Column, Entry, Position, lay_out, lay_out_pages, locate, min_height }
+import timetable { Column, Entry, Position, Spacing, lay_out, lay_out_pages, locate, min_height }
 
 // The times fall on arbitrary seconds, so hardly any are shared between columns.
 fn random_columns(count: Size, entries_each: Size) -> List<Column> {
@@ -46,9 +46,19 @@ fn even_column(count: Size) -> Column {
   Column { entries }
 }
 
-fn check_layout(name: Str, columns: [Column], page_height: Int) {
+// Each break is a second longer than the last, so they reach an idle limit one at a time.
+fn spread_column(count: Size) -> Column {
+  entries = List.filled_by(count, at => {
+    start = 2h * at + 1s * (at * (at - 1) / 2)
+    Entry { start, end: start + 1h, height: 20 }
+  })
+
+  Column { entries }
+}
+
+fn check_layout(name: Str, columns: [Column], page_height: Int, spacing: Spacing = Spacing {}) {
   began = Clock.monotonic()
-  layout = lay_out(columns, page_height)
+  layout = lay_out(columns, page_height, spacing)
   Log.line("{name}, on a page of {page_height}: {Clock.monotonic() - began}")
   for c, column in columns {
     for i, entry in column.entries {
@@ -79,6 +89,23 @@ fn check_even_shares(count: Size, page_height: Int) {
   for at, rectangle in layout.rectangles[0] {
     exact = F64(at * (page_height - tall.height)) / F64(count)
     if (F64(rectangle.y) - exact).abs() > 0.6 { panic("entry {at} doesn't have an even share") }
+  }
+}
+
+// At a unit for each second, the entries and the shortest quarter of the breaks are on that scale,
+// and the other breaks are at the limit. This page is just as tall as that.
+fn check_idle_limit(count: Size) {
+  column = spread_column(count)
+  idle_limit = 3600 + count / 4
+  breaks = List.filled_by(count - 1, at => min(3600 + at, idle_limit))
+  page_height = 3600 * count + breaks.sum()
+  began = Clock.monotonic()
+  boxes = lay_out([column], page_height, Spacing { idle_limit }).rectangles[0]
+  Log.line("{count} entries with limited breaks: {Clock.monotonic() - began}")
+  for at, height in breaks {
+    if boxes[at].height != 3600 or boxes[at + 1].y - boxes[at].y != 3600 + height {
+      panic("entry {at} or the break after it has the wrong height")
+    }
   }
 }
 
@@ -131,5 +158,11 @@ fn main() {
   check_layout("5,000 drifting entries", drifting, min_height(drifting) + 1)
   check_proportional(100_000, 0xffff_ffff)
   check_even_shares(100_000, 0xffff_ffff)
+  check_idle_limit(100_000)
+  pair = random_columns(2, 50_000)
+  check_layout("100,000 random entries, limited", pair, 2 * min_height(pair), Spacing {
+    idle_limit: 2,
+  })
+
   check_large_pages(scattered)
 }
