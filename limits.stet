@@ -3,10 +3,12 @@
 // No entry crosses an idle stretch, so every chain of needs down the page passes through all of
 // them. They therefore grow at one scale, and the longest are the first to reach the limit.
 
-import ./entries { Length }
-import ./grid { Grid }
-import ./idle
-import ./positions
+part proofs/limits
+
+import ./entries { Column, Length }
+import ./grid { Grid, has_needs_for, is_boundary, is_called_for, lists_times }
+import ./idle { is_spanned, marks_unspanned }
+import ./positions { extent, fills, is_highest, meets }
 import ./proportion
 
 // Returns the positions that the times would have with no limit, unless an idle stretch passes it
@@ -18,14 +20,25 @@ pub fn apply(
   limit: Length,
   take unlimited: List<Int>,
 ) -> List<Int> {
+  proved require is_highest(highest, grid) and extent(highest) <= page_height
+  proved require can_be_kept(grid, limit) and is_placing(unlimited, grid, page_height)
+  claim is_placing(result, grid, page_height) and keeps(result, grid, limit)
+  claim if keeps(unlimited, grid, limit) { result == unlimited }
+
   is_idle = idle.find(grid)
   if not is_passed(unlimited, is_idle, limit) { return unlimited }
 
   wishes = proportion.wishes(grid, page_height, reached(grid, is_idle, limit, page_height))
-  trim(positions.settle(grid, highest, page_height, wishes), is_idle, limit)
+  settled = positions.settle(grid, highest, page_height, wishes)
+  trimmed = trim(settled, is_idle, limit)
+  proof trimming_keeps_needs(trimmed, settled, is_idle, grid, page_height, limit)
+  trimmed
 }
 
 fn is_passed(placed: [Int], is_idle: [Bool], limit: Length) -> Bool {
+  require is_idle.size == max(placed.size - 1, 0)
+  claim result == any at in 0..is_idle.size { is_idle[at] and placed[at + 1] - placed[at] > limit }
+
   for at in 0..is_idle.size {
     if is_idle[at] and placed[at + 1] - placed[at] > limit { return true }
   }
@@ -35,9 +48,14 @@ fn is_passed(placed: [Int], is_idle: [Bool], limit: Length) -> Bool {
 
 // Floats can round the two ends of a stretch different ways. This gives whatever is over the limit
 // to the entries that start below it.
-fn trim(take placed: List<Int>, is_idle: [Bool], limit: Length) -> List<Int> {
-  var trimmed = placed
+fn trim(placed: [Int], is_idle: [Bool], limit: Length) -> List<Int> {
+  require is_idle.size == max(placed.size - 1, 0)
+  claim is_trimmed(result, placed, is_idle, limit, is_idle.size)
+
+  var trimmed = copy placed
   for at in 0..is_idle.size {
+    invariant is_trimmed(trimmed, placed, is_idle, limit, at)
+
     if is_idle[at] { trimmed[at + 1] = min(trimmed[at + 1], trimmed[at] + limit) }
   }
 
@@ -81,3 +99,12 @@ fn fits_at_scale(
 }
 
 fn micros_of(grid: Grid, at: Size) -> Int { grid.times[at + 1].micros() - grid.times[at].micros() }
+
+// Whether any two times that have no entry between them, in any column, are within the limit.
+pub spec fn is_kept(placed: [Int], times: [Duration], columns: [Column], limit: Int) -> Bool {
+  placed.size == times.size and every j in 0..times.size {
+    every i in 0..j {
+      if idle.is_idle(times[i], times[j], columns) { placed[j] - placed[i] <= limit }
+    }
+  }
+}

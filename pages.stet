@@ -56,6 +56,10 @@ pub fn lay_out_pages(
   }
 
   claim if succeeds {
+    every page in result { page.layout.keeps_idle_limit(columns, spacing) }
+  }
+
+  claim if succeeds {
     every page in result {
       every time in named_breaks { time <= page.start or page.end <= time }
     }
@@ -84,6 +88,7 @@ fn lay_out_page(
   claim portion.from <= result.start and result.end <= portion.to
   claim result.shows(columns) and result.places(columns, page_height, spacing.column_gap)
   claim result.has_all_between(portion.from, portion.to, columns)
+  claim result.layout.keeps_idle_limit(columns, spacing)
 
   contents = portion.contents(columns)
   layout = lay_out(contents, page_height, spacing) catch e {
@@ -110,6 +115,7 @@ fn lay_out_page(
   page = Page { start: times[0], end: times[times.size - 1], pieces, layout }
   proof page_shows_portion(page, portion, columns, contents)
   proof page_places_pieces(page, portion, columns, contents, page_height, spacing.column_gap)
+  proof page_keeps_idle_limit(page, portion, columns, contents, spacing)
   page
 }
 

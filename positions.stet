@@ -1,6 +1,6 @@
 // Finds positions for a grid's times that meet all of its needs.
 
-import ./grid { Grid, Need, is_rising }
+import ./grid { Gap, Grid, Need, is_rising }
 
 // Returns each time's position when everything is as close to the top of the page as it can be.
 pub fn highest(grid: Grid) -> List<Int> {
@@ -88,4 +88,18 @@ pub spec fn is_held_down(to: Int, positions: [Int], needs: [Need]) -> Bool {
 pub proof fn needs_keep_order(grid: Grid, positions: [Int]) {
   require positions.size == grid.times.size and meets(positions, grid.needs)
   claim is_rising(positions)
+}
+
+pub proof fn needs_keep_gaps(grid: Grid, positions: [Int], min_gap: Gap) {
+  require positions.size == grid.times.size and meets(positions, grid.needs)
+  require every to in 1..grid.times.size {
+    grid.needs.has(Need { from: to - 1, to, height: min_gap, entry: none })
+  }
+
+  claim every j, below in positions {
+    every i in 0..j { below - positions[i] >= min_gap }
+  }
+
+  needs_keep_order(grid, positions)
+  prove every j in 1..positions.size { positions[j] - positions[j - 1] >= min_gap }
 }

@@ -2,9 +2,10 @@
 import ./chain { Link, TooShort, is_joined }
 import ./entries { Column, Length, is_well_formed }
 import ./grid { is_boundary }
+import ./idle { is_idle }
 import ./timetable {
-  Layout, Page, Position, are_in_order, are_side_by_side, later_is_lower, leave_nothing_out,
-  left_edge, locate, time_at_rounds_up,
+  Layout, Page, Position, Spacing, min_height, are_in_order, are_side_by_side, later_is_lower,
+  leave_nothing_out, left_edge, locate, time_at_rounds_up,
 }
 
 // Whether a position for each start and end gives every entry its height, and keeps every gap.
@@ -156,6 +157,36 @@ pub proof fn gaps_are_kept(
   claim layout.position_of(earlier) is some(above)
     and layout.position_of(later) is some(below)
     and below.whole - above.whole >= min_gap
+}
+
+// The idle limit holds between the rectangles that are drawn, whichever columns they're in.
+pub proof fn idle_time_is_limited(
+  layout: Layout,
+  columns: [Column],
+  page_height: Int,
+  spacing: Spacing,
+  limit: Length,
+) {
+  require layout.places(columns, page_height) and layout.keeps_idle_limit(columns, spacing)
+  require spacing.idle_limit == limit
+  claim every c, upper in columns {
+    every i, earlier in upper.entries {
+      every d, lower in columns {
+        every j, later in lower.entries {
+          above = layout.rectangles[c][i]
+          if earlier.end < later.start and is_idle(earlier.end, later.start, columns) {
+            layout.rectangles[d][j].y - (above.y + above.height) <= max(limit, spacing.min_gap)
+          }
+        }
+      }
+    }
+  }
+}
+
+// `lay_out` succeeds on just the pages of this height or more, so a limit never stops it fitting.
+pub proof fn limit_needs_no_height(columns: [Column], spacing: Spacing, idle_limit: Length?) {
+  require every column in columns { is_well_formed(column.entries) }
+  claim min_height(columns, Spacing { ..spacing, idle_limit }) == min_height(columns, spacing)
 }
 
 // Either a piece ends its entry, or it says that it continues and the next page takes it up there.

@@ -5,6 +5,8 @@ part proofs/shares
 import ./axis { Axis, Stretch }
 import ./entries { Column, Length }
 import ./grid { Grid, is_called_for }
+import ./idle { is_idle }
+import ./limits
 import ./positions { fills, meets }
 import ./squeezed
 
@@ -41,6 +43,17 @@ pub spec fn would_fit(
     and every at in 1..times.size {
       min_gap * span(times) <= page_height * (times[at].micros() - times[at - 1].micros())
     }
+}
+
+// Whether a proportional scale would take no idle stretch past the limit.
+pub spec fn would_keep(times: [Duration], columns: [Column], page_height: Int, limit: Int) -> Bool {
+  every j in 0..times.size {
+    every i in 0..j {
+      if is_idle(times[i], times[j], columns) {
+        page_height * (times[j].micros() - times[i].micros()) <= limit * span(times)
+      }
+    }
+  }
 }
 
 // Whether each time is as far down the page as it is through the timetable, to the nearest unit.

@@ -72,8 +72,9 @@ pub fn lay_out(columns: [Column], page_height: Length, spacing: Spacing = Spacin
   claim if succeeds { result.fills(columns, page_height) }
   claim if succeeds { result.keeps_gaps(columns, spacing.min_gap) }
   claim if succeeds { result.reports_squeezed(columns) }
+  claim if succeeds { result.keeps_idle_limit(columns, spacing) }
   claim if succeeds {
-    result.is_proportional_if_that_fits(columns, page_height, spacing.min_gap)
+    result.is_proportional_if_that_fits(columns, page_height, spacing)
   }
 
   entries.check_columns(columns)
@@ -87,10 +88,16 @@ pub fn lay_out(columns: [Column], page_height: Length, spacing: Spacing = Spacin
   proof shares.fit_covers_needs(times, columns, page_height, spacing.min_gap)
   var settled = place_times(times, highest, page_height)
   if spacing.idle_limit is some(limit) {
-    settled = limits.apply(times, highest, page_height, max(limit, spacing.min_gap), settled)
+    most = max(limit, spacing.min_gap)
+    proof limits.grid_matches_columns(times, columns, spacing.min_gap, most)
+    proof shares.rounding_keeps_limit(settled, times, columns, page_height, most)
+    proof limits.keeping_is_the_same(settled, times, columns, spacing.min_gap, most)
+    settled = limits.apply(times, highest, page_height, most, settled)
+    proof limits.keeping_is_the_same(settled, times, columns, spacing.min_gap, most)
   }
 
   proof positions.needs_keep_order(times, settled)
+  proof positions.needs_keep_gaps(times, settled, spacing.min_gap)
   scale = Axis(times.times, settled)
   idle = squeezed.find(times, scale)
   proof squeezed.unspanned_is_idle(idle, times, scale, columns, spacing.min_gap)
@@ -258,15 +265,23 @@ pub spec fn Layout.reports_squeezed(self, columns: [Column]) -> Bool {
   squeezed.lists_squeezed(@squeezed, columns, @axis)
 }
 
+// Whether each idle stretch is within the limit, if there is one, or else has no spare room at all.
+pub spec fn Layout.keeps_idle_limit(self, columns: [Column], spacing: Spacing) -> Bool {
+  limit = spacing.idle_limit else return true
+  limits.is_kept(@axis.positions, @axis.times, columns, max(limit, spacing.min_gap))
+}
+
 // Whether the scale is proportional, with nothing squeezed, unless that would leave too little
-// room.
+// room, or take an idle stretch past the limit.
 pub spec fn Layout.is_proportional_if_that_fits(
   self,
   columns: [Column],
   page_height: Int,
-  min_gap: Int,
+  spacing: Spacing,
 ) -> Bool {
-  not shares.would_fit(@axis.times, columns, page_height, min_gap)
+  not shares.would_fit(@axis.times, columns, page_height, spacing.min_gap)
+    or (spacing.idle_limit is some(limit)
+      and not shares.would_keep(@axis.times, columns, page_height, max(limit, spacing.min_gap)))
     or (shares.are_proportional(@axis.positions, @axis.times, page_height) and @squeezed.size == 0)
 }
 

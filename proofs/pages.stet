@@ -52,6 +52,19 @@ proof fn page_places_pieces(
   }
 }
 
+// Time that no entry has is time that no piece has.
+proof fn page_keeps_idle_limit(
+  page: Page,
+  portion: Portion,
+  columns: [Column],
+  contents: [Column],
+  spacing: Spacing,
+) {
+  require page.is_made_from(portion, columns, contents)
+  require page.layout.keeps_idle_limit(contents, spacing)
+  claim page.layout.keeps_idle_limit(columns, spacing)
+}
+
 // Whether the page has each moment of each entry that's between two times.
 spec fn Page.has_all_between(self, from: Duration, to: Duration, columns: [Column]) -> Bool {
   every c, column in columns {

@@ -22,6 +22,19 @@ pub proof fn rounding_keeps_needs(placed: [Int], grid: Grid, page_height: Length
   claim fills(placed, page_height) and every position in placed { 0 <= position <= page_height }
 }
 
+pub proof fn rounding_keeps_limit(
+  placed: [Int],
+  grid: Grid,
+  columns: [Column],
+  page_height: Length,
+  limit: Length,
+) {
+  claim if are_proportional(placed, grid.times, page_height)
+      and would_keep(grid.times, columns, page_height, limit) {
+    limits.is_kept(placed, grid.times, columns, limit)
+  }
+}
+
 pub proof fn none_is_squeezed(found: [Stretch], columns: [Column], scale: Axis, page_height: Int) {
   require squeezed.lists_squeezed(found, columns, scale) and fills(scale.positions, page_height)
   claim if are_proportional(scale.positions, scale.times, page_height) { found.size == 0 }
