@@ -65,17 +65,33 @@ pub fn lay_out_pages(
     }
   }
 
+  claim if succeeds {
+    hold(result, divide(columns, page_height, spacing.min_gap, named_breaks), columns)
+  }
+
   entries.check_columns(columns)
   if chain.tallest_link(columns, spacing.min_gap) is some(link) and link.height > page_height {
     fail TooShort { page_height, needed: link.height, chain: [link] }
   }
 
+  divide(columns, page_height, spacing.min_gap, named_breaks)
+    .map(portion => lay_out_page(portion, columns, page_height, spacing))
+}
+
+// Returns what goes on each page. This isn't given the idle limit, which mustn't move a break.
+fn divide(
+  columns: [Column],
+  page_height: Length,
+  min_gap: Gap,
+  named_breaks: [Duration],
+) -> List<Portion> {
+  proved require every column in columns { is_well_formed(column.entries) }
+
   chosen = portions.cut(columns, named_breaks).flat_map(portion => {
-    breaks.choose(Grid(portion.contents(columns), spacing.min_gap), page_height)
+    breaks.choose(Grid(portion.contents(columns), min_gap), page_height)
   })
 
   portions.cut(columns, named_breaks + chosen)
-    .map(portion => lay_out_page(portion, columns, page_height, spacing))
 }
 
 fn lay_out_page(
@@ -141,6 +157,38 @@ pub fn locate(pages: [Page], time: Duration) -> Location? {
 
   page = try Size.of(pages.partition_point(each => each.start <= time) - 1)
   Location { page, position: try pages[page].layout.position_of(time) }
+}
+
+pub proof fn limit_moves_no_break(
+  columns: [Column],
+  page_height: Length,
+  spacing: Spacing,
+  named_breaks: [Duration],
+  idle_limit: Length?,
+) {
+  spec other = Spacing { ..spacing, idle_limit }
+  claim if lay_out_pages(columns, page_height, spacing, named_breaks) returns pages {
+    if lay_out_pages(columns, page_height, other, named_breaks) returns limited {
+      have_same_times(pages, limited)
+    }
+  }
+
+  if lay_out_pages(columns, page_height, spacing, named_breaks) returns pages {
+    if lay_out_pages(columns, page_height, other, named_breaks) returns limited {
+      portions_decide_times(
+        pages,
+        limited,
+        divide(columns, page_height, spacing.min_gap, named_breaks),
+        columns,
+      )
+    }
+  }
+}
+
+pub spec fn have_same_times(pages: [Page], others: [Page]) -> Bool {
+  others.size == pages.size and every at, page in pages {
+    others[at].start == page.start and others[at].end == page.end
+  }
 }
 
 // Whether each page ends by the time that any later one starts.

@@ -75,3 +75,45 @@ spec fn Page.has_all_between(self, from: Duration, to: Duration, columns: [Colum
     }
   }
 }
+
+// Whether there's a page for each portion, which has just that portion's time.
+spec fn hold(pages: [Page], divided: [Portion], columns: [Column]) -> Bool {
+  pages.size == divided.size and every at, page in pages { page.holds(divided[at], columns) }
+}
+
+spec fn Page.holds(self, portion: Portion, columns: [Column]) -> Bool {
+  portion.from <= @start
+    and @end <= portion.to
+    and @shows(columns)
+    and @has_all_between(portion.from, portion.to, columns)
+}
+
+proof fn portions_decide_times(
+  pages: [Page],
+  others: [Page],
+  divided: [Portion],
+  columns: [Column],
+) {
+  require hold(pages, divided, columns) and hold(others, divided, columns)
+  claim have_same_times(pages, others)
+
+  prove every at, page in pages {
+    others[at].start == page.start and others[at].end == page.end
+  } by {
+    page_is_within(page, others[at], divided[at], columns)
+    page_is_within(others[at], page, divided[at], columns)
+  }
+}
+
+// The other page has this one's first moment and its last.
+proof fn page_is_within(page: Page, other: Page, portion: Portion, columns: [Column]) {
+  require page.holds(portion, columns) and other.holds(portion, columns)
+  claim other.start <= page.start and page.end <= other.end
+
+  prove every c, pieces in page.pieces {
+    every piece in pieces {
+      other.has_moment(c, piece.entry.index, piece.start)
+        and other.has_moment(c, piece.entry.index, piece.end - 1us)
+    }
+  }
+}
