@@ -77,6 +77,16 @@ pub fn lay_out(columns: [Column], page_height: Length, spacing: Spacing = Spacin
     result.is_proportional_if_that_fits(columns, page_height, spacing)
   }
 
+  // If no idle stretch would pass the limit, every time is where it would be without one.
+  claim if succeeds {
+    day = Grid(columns, spacing.min_gap)
+    unlimited = place_times(day, positions.highest(day), page_height)
+    result.axis.times == day.times
+      and if keep_idle_limit(unlimited, day.times, columns, spacing) {
+        result.axis.positions == unlimited
+      }
+  }
+
   entries.check_columns(columns)
   times = Grid(columns, spacing.min_gap)
   highest = positions.highest(times)
@@ -213,6 +223,19 @@ pub proof fn time_at_rounds_up(layout: Layout, position: Position, time: Duratio
   layout.axis.rounds_up(position, time)
 }
 
+pub proof fn unpassed_limit_moves_nothing(
+  columns: [Column],
+  page_height: Length,
+  spacing: Spacing,
+) {
+  spec no_limit = Spacing { ..spacing, idle_limit: none }
+  claim if lay_out(columns, page_height, no_limit) returns unlimited {
+    if lay_out(columns, page_height, spacing) returns limited {
+      if unlimited.keeps_idle_limit(columns, spacing) { limited.axis == unlimited.axis }
+    }
+  }
+}
+
 // Whether every entry has a rectangle on the page, which is tall enough, and whose top and bottom
 // are the positions of its start and end.
 pub spec fn Layout.places(self, columns: [Column], page_height: Int) -> Bool {
@@ -267,8 +290,17 @@ pub spec fn Layout.reports_squeezed(self, columns: [Column]) -> Bool {
 
 // Whether each idle stretch is within the limit, if there is one, or else has no spare room at all.
 pub spec fn Layout.keeps_idle_limit(self, columns: [Column], spacing: Spacing) -> Bool {
+  keep_idle_limit(@axis.positions, @axis.times, columns, spacing)
+}
+
+spec fn keep_idle_limit(
+  placed: [Int],
+  times: [Duration],
+  columns: [Column],
+  spacing: Spacing,
+) -> Bool {
   limit = spacing.idle_limit else return true
-  limits.is_kept(@axis.positions, @axis.times, columns, max(limit, spacing.min_gap))
+  limits.is_kept(placed, times, columns, max(limit, spacing.min_gap))
 }
 
 // Whether the scale is proportional, with nothing squeezed, unless that would leave too little
