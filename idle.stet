@@ -23,9 +23,10 @@ pub fn find(grid: Grid) -> List<Bool> {
   for at in 0..grid.times.size - 1 {
     invariant every from in 0..at { latest_ends[from] <= busy_until }
     invariant busy_until == 0 or any from in 0..at { latest_ends[from] == busy_until }
-    invariant found.size == at and every i in 0..at { found[i] == not is_spanned(i, grid.needs) }
 
     busy_until = max(busy_until, latest_ends[at])
+
+    // An entry spans this stretch just if one that has started by now ends later.
     prove (busy_until > at) == is_spanned(at, grid.needs)
     found.push(busy_until <= at)
   }

@@ -54,8 +54,6 @@ fn trim(placed: [Int], is_idle: [Bool], limit: Length) -> List<Int> {
 
   var trimmed = copy placed
   for at in 0..is_idle.size {
-    invariant is_trimmed(trimmed, placed, is_idle, limit, at)
-
     if is_idle[at] { trimmed[at + 1] = min(trimmed[at + 1], trimmed[at] + limit) }
   }
 

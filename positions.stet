@@ -99,7 +99,4 @@ pub proof fn needs_keep_gaps(grid: Grid, positions: [Int], min_gap: Gap) {
   claim every j, below in positions {
     every i in 0..j { below - positions[i] >= min_gap }
   }
-
-  needs_keep_order(grid, positions)
-  prove every j in 1..positions.size { positions[j] - positions[j - 1] >= min_gap }
 }

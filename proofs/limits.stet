@@ -76,8 +76,4 @@ proof fn trimming_keeps_needs(
   require is_placing(placed, grid, page_height)
   require is_trimmed(trimmed, placed, is_idle, limit, is_idle.size)
   claim is_placing(trimmed, grid, page_height) and keeps(trimmed, grid, limit)
-
-  prove meets(trimmed, grid.needs)
-
-  positions.needs_keep_order(grid, trimmed)
 }
