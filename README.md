@@ -60,7 +60,7 @@ include any padding in them.
 
 `spacing` can be left out. `Spacing { min_gap: 4, column_gap: 8 }` keeps different start and end
 times at least 4 apart (1 by default), and columns 8 apart (0 by default). A column's `width` is 1
-unless you give one.
+unless you give one. The spacing can also [limit idle stretches](#limiting-idle-stretches).
 
 `lay_out` fails in two ways:
 - `BadEntry` names an entry that doesn't end after it starts, or two that overlap in one column.
@@ -68,12 +68,45 @@ unless you give one.
   the last one ends, that adds up to it.
 
 Spare room goes to the stretch with the least room per minute, then to the next, and so on. If a
-proportional scale fits, that's the result, rounded to whole units.
+proportional scale fits, and keeps any idle limit, that's the result, rounded to whole units.
 
 100,000 random entries take about 0.2 s. At worst the time grows with the square of their number:
 5,000 that were arranged to be slow take 0.3 s, and 40,000 take 20 s. Without a `min_spacing`,
 `hour_marks` lists every hour however short the page is, which takes 200 MB for a thousand years. So
 pass one if the times come from outside.
+
+## Limiting idle stretches
+A night between two days would take most of a tall page's spare room. Give the spacing an
+`idle_limit`, and that room goes to the rest instead.
+
+```stet
+import local/timetable { Column, Entry, Spacing, lay_out }
+
+fn main() {
+  keynote = Entry { start: 9h, end: 10h, height: 30 }
+  farewell = Entry { start: 33h, end: 34h, height: 30 }
+  columns = [Column { entries: [keynote, farewell] }]
+
+  unlimited = lay_out(columns, 300)
+  Console.print("{unlimited.rectangles[0].map(box => box.height)}")  // [30, 30]
+
+  layout = lay_out(columns, 300, Spacing { idle_limit: 20 })
+  Console.print("{layout.rectangles[0].map(box => box.height)}")  // [140, 140]
+  Console.print("{layout.squeezed.map(idle => (idle.top, idle.bottom))}")  // [(140, 160)]
+}
+```
+
+An idle stretch runs from one start or end time to the next, with no entry in any column. Each stops
+growing when it reaches the limit, whether it's a night or a coffee break, and even if a
+proportional scale would fit. If none would have passed the limit, the layout is the same as without
+it.
+
+Any length will do. An idle stretch still gets `min_gap`, so with a limit of 0 and the default gap,
+a night is 1 tall.
+
+The limit works on one page, and on each of several. It doesn't change `min_height`, the refusals or
+where pages break. When it's passed, the spare room is spent a second time, so a layout takes two or
+three times as long.
 
 ## Several pages
 `lay_out_pages` takes the same columns, page height and spacing, and returns a list of pages. Here
@@ -158,8 +191,8 @@ run out. The claims are in timetable.stet, pages.stet and proved.stet.
   entry covers another, in its own column or any other.
 - `squeezed` lists, from the top down, just the stretches between neighboring start and end times
   that are idle in every column and at least a unit short of their proportional share.
-- If a proportional scale would give every entry its height and keep `min_gap`, each start and end
-  is at its place on that scale, to the nearest unit, and nothing is squeezed.
+- If a proportional scale would give every entry its height, and keep `min_gap` and any idle limit,
+  each start and end is at its place on that scale, to the nearest unit, and nothing is squeezed.
 
 **Times and positions**
 - Just the times from the first start to the last end have positions, and just the positions from
@@ -202,18 +235,28 @@ run out. The claims are in timetable.stet, pages.stet and proved.stet.
   than one or than `min_gap`. Its `needed` is the greatest of those, and its chain is one entry or
   gap of that height.
 
+**The idle limit**
+- No idle stretch is taller than the limit, or than `min_gap` if that's greater, on one page or on
+  any of several. All of the above holds with a limit too.
+- A limit doesn't change `min_height`, or which pages are too short. With or without one,
+  `lay_out_pages` gives as many pages, with the same starts and ends.
+- If no idle stretch passes the limit in what `lay_out` gives without it, then every time has the
+  same position with it.
+
 ## What's only tested
 - Which breaks are chosen, and so that no entry is cut if all could have been kept whole. Timetables
   with up to 13 start and end times are compared with a model that tries every way to break them.
   That each chosen page fits is checked on every call: `lay_out_pages` would panic if one didn't.
 - That a page's `layout` is just what `lay_out` gives for its pieces. Its gaps, its proportions and
   its squeezed stretches rest on that.
-- How spare room is spent when a proportional scale doesn't fit. That's worked out in floats, and
-  the proofs above hold whatever it proposes. Layouts of up to 24 entries are compared with a slow,
-  plain model, and one of 100,000 with a known answer. Each edge has to be within half a unit of its
-  exact place, or 0.6 on a page that's billions tall.
+- How spare room is spent when a proportional scale doesn't fit or passes the idle limit, including
+  which idle stretches grow as far as the limit. That's worked out in floats, and the proofs above
+  hold whatever it proposes. Layouts of up to 24 entries are compared with a slow, plain model, and
+  two of 100,000 with known answers. Each edge has to be within half a unit of its exact place, or
+  0.6 on a page that's billions tall.
 - Which bad entry is named when there are several, and that a chain names an entry rather than a gap
-  that ties with it. For several pages, which entry or gap is named.
+  that ties with it. For several pages, which entry or gap is named. That an idle limit doesn't
+  change what's named.
 - `to_float()`, the default sizes, and the wording of failures.
 - That `lay_out`, `lay_out_pages` and `min_height` finish without a panic. Some of their indexes and
   sums are checked at run time.
