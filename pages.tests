@@ -149,6 +149,16 @@ test "the idle limit applies on each page, and leaves the breaks where they were
   expect locate(pages, 10h + 36m) == Location { page: 0, position: Position(48) }
 }
 
+test "an idle limit doesn't change a refusal of several pages" {
+  columns = [column([entry(9h, 10h, 40), entry(33h, 34h, 40)])]
+  spacing = Spacing { min_gap: 50, idle_limit: each(0, 10, 500) }
+  expect lay_out_pages(columns, 49, spacing) fails TooShort {
+    page_height: 49,
+    needed: 50,
+    chain: [Link { start: 9h, end: 10h, height: 50, entry: none }],
+  }
+}
+
 // A short day, with everything else that `lay_out_pages` takes.
 data Job { columns: List<Column>, page_height: Length, spacing: Spacing, named: List<Duration> }
 
@@ -179,8 +189,9 @@ test "the pages are the plain model's, each laid out as it would be alone" (seed
 }
 
 test "an idle limit moves no break, and each page is laid out as it would be alone" (seed: u32) {
+  idle_limit: Length = each(0, 2, 5)
   for job in jobs(seed) {
-    spacing = Spacing { ..job.spacing, idle_limit: each(0, 2, 5) }
+    spacing = Spacing { ..job.spacing, idle_limit }
     pages = Job { ..job, spacing }.pages()
     expect pages.map(page => page.shown()) == job.pages().map(page => page.shown())
     for page in pages {
