@@ -179,8 +179,13 @@ Thousands of columns are slower: 10,000 entries that are nested, each in its own
 5 s.
 
 ## What's proved
-These hold for any input on which `lay_out` or `lay_out_pages` returns, as long as memory doesn't
-run out. The claims are in timetable.stet, pages.stet and proved.stet.
+These hold for any input, whenever the call gives an answer or a refusal. That `lay_out`,
+`lay_out_pages` and `min_height` always do, and never panic or hang, is only tested. Any call can
+run out of memory. The claims are in timetable.stet, pages.stet and proved.stet.
+
+The first four groups are about `lay_out`. Each page of `lay_out_pages` is meant to be just what
+`lay_out` gives for its pieces, but that's only tested, and so are its `min_gap`, its proportions
+and its `squeezed`. What's proved of those pages is under "Several pages" and "The idle limit".
 
 **The layout**
 - Every entry gets at least its measured height, and lies between the page's top and bottom.
@@ -189,33 +194,32 @@ run out. The claims are in timetable.stet, pages.stet and proved.stet.
 - The first start is at the page's top, and the last end is at its bottom.
 - A rectangle has its column's width, and its `x` is the sum of the widths and gaps to its left. No
   entry covers another, in its own column or any other.
-- `squeezed` lists, from the top down, just the stretches between neighboring start and end times
-  that are idle in every column and at least a unit short of their proportional share.
+- `squeezed` lists, from the top down, just the idle stretches that are at least a unit short of
+  their proportional share.
 - If a proportional scale would give every entry its height, and keep `min_gap` and any idle limit,
   each start and end is at its place on that scale, to the nearest unit, and nothing is squeezed.
 
 **Times and positions**
-- Just the times from the first start to the last end have positions, and just the positions from
-  the page's top to its bottom have times, if there's an entry at all. Between neighboring start and
-  end times, time passes at a steady rate.
-- A later time has a lower `Position`, even by a microsecond. (`whole` and `to_float()` are rounded,
-  so they can tie.)
-- `time_at` gives the earliest time that isn't above the position. So it turns a time's position
-  back into that time, and a lower position never gives an earlier time.
+- If there's an entry, every time from the first start to the last end has a position, and every
+  position from the page's top to its bottom has a time. No others do.
+- Between neighboring start and end times, time passes at a steady rate.
+- A time that's later, even by a microsecond, is lower on the page, so its `Position` is greater.
+  (`whole` and `to_float()` are rounded, so they can tie.)
+- `time_at` gives the earliest time that's at or below the position. So it turns a time's position
+  back into that time, and going down the page never gives an earlier time.
 
 **Hour marks**
 - Each mark is at a whole hour's position. They run from the top down, and are at least
   `min_spacing` apart. So are their positions' `whole` parts.
-- An hour is only left out if it's closer than that to a mark that ranks above it. Hours at which an
-  entry starts or ends rank above the others, and otherwise the earlier hour does.
+- An hour is only left out if it's closer than that to a mark that has priority. Hours at which an
+  entry starts or ends have priority over the others, and otherwise the earlier hour does.
 - `hour_marks` always finishes. It can't panic, and nor can `position_of` or `time_at`.
 
 **Refusals of one page**
 - `BadEntry` is the answer of `lay_out` and of `min_height` exactly when an entry doesn't end after
   it starts, or two in a column overlap. The entries that it names have that fault.
 - Otherwise `lay_out` succeeds on a page of `min_height` or more, and fails with `TooShort` on any
-  shorter one. Its `needed` is `min_height`. This supposes that `min_height` returns, whose steps
-  `lay_out` also takes.
+  shorter one. Its `needed` is `min_height`.
 - A `TooShort` chain runs unbroken from the first start to the last end, is made of your entries and
   of gaps between their times, and adds up to `needed`. No other placing of the times could have
   fitted.
@@ -227,28 +231,28 @@ run out. The claims are in timetable.stet, pages.stet and proved.stet.
   has its column's `x` and width. Its top and bottom are the positions of its start and end.
 - Each page starts with a piece at its top and ends with one at its bottom, so none is empty. No
   page runs across a named break.
-- `locate` finds just the times from a page's start to its end, on the last page that has them, and
-  can't panic. A later time is lower on the same page or is on a later page, and that page's
-  `time_at` turns the position back into the time.
+- `locate` finds every time that's on a page, and no other, and can't panic. A time that two pages
+  share is found on the later one.
+- A later time is lower on the same page, or is on a later page. That page's `time_at` turns its
+  position back into the time.
 - `BadEntry` is the answer exactly when it is for `lay_out`, and the entries that it names have that
-  fault. Otherwise `TooShort` is the answer exactly when there's an entry, and the page is shorter
-  than one or than `min_gap`. Its `needed` is the greatest of those, and its chain is one entry or
-  gap of that height.
+  fault.
+- Otherwise, if there are entries, `TooShort` is the answer exactly when the page is shorter than
+  the tallest of them or than `min_gap`. Its `needed` is the greater of those two, and its chain is
+  one entry or gap of that height.
+- That the chosen breaks leave pages that fit isn't proved, but is checked on every call:
+  `lay_out_pages` would panic rather than return a page that's too full.
 
 **The idle limit**
 - No idle stretch is taller than the limit, or than `min_gap` if that's greater, on one page or on
   any of several. All of the above holds with a limit too.
-- A limit doesn't change `min_height`, or which pages are too short. With or without one,
-  `lay_out_pages` gives as many pages, with the same starts and ends.
-- If no idle stretch passes the limit in what `lay_out` gives without it, then every time has the
-  same position with it.
+- A limit doesn't change `min_height`, or which page heights are refused. Nor does it change the
+  number of pages, or the times at which they start and end.
+- In `lay_out`, a limit that no idle stretch would have passed moves nothing.
 
-## What's only tested
+## What else is only tested
 - Which breaks are chosen, and so that no entry is cut if all could have been kept whole. Timetables
   with up to 13 start and end times are compared with a model that tries every way to break them.
-  That each chosen page fits is checked on every call: `lay_out_pages` would panic if one didn't.
-- That a page's `layout` is just what `lay_out` gives for its pieces. Its gaps, its proportions and
-  its squeezed stretches rest on that.
 - How spare room is spent when a proportional scale doesn't fit or passes the idle limit, including
   which idle stretches grow as far as the limit. That's worked out in floats, and the proofs above
   hold whatever it proposes. Layouts of up to 24 entries are compared with a slow, plain model, and
@@ -258,5 +262,3 @@ run out. The claims are in timetable.stet, pages.stet and proved.stet.
   that ties with it. For several pages, which entry or gap is named. That an idle limit doesn't
   change what's named.
 - `to_float()`, the default sizes, and the wording of failures.
-- That `lay_out`, `lay_out_pages` and `min_height` finish without a panic. Some of their indexes and
-  sums are checked at run time.
