@@ -43,3 +43,48 @@ Each of these keeps the rules in NOTES.md, but could hurt a user.
    in its own column, make 5,999 pages of 780, in 2.5 s and 2.8 GB. The pieces grow with the square
    of the entries, so README.md's "up to 5 s" for 10,000 only holds for shorter ones. No real
    program is likely to have this shape, but one from outside could.
+
+## 2027-01-09, at 29b014b
+No bug was found. This review looked where the one above didn't, whose five questions still stand.
+
+### What was tried
+It went through a caller in another project, and new models.
+- 4,800 conference programs of up to 538 entries on one page, against a model in exact fractions.
+  No edge was more than 0.5 from its exact place, or 0.55 on a page that's many millions tall. Errors
+  didn't add up on 90 tight pages of nearly 2^32. The worst anywhere was 0.62, with a million entries
+  on the tallest page.
+- Timetables of up to 170,000 entries built from a known answer, with tall entries nested up to 14
+  deep and many crossing ones that just fit. Every edge was exact.
+- 3,600 long programs on several pages, with up to 652 start and end times and 121 pages, some with
+  equal heights, an all-day entry or named breaks. The breaks always matched a model's.
+- 14,500 programs with one thing changed. Moving them by days or centuries, multiplying their times,
+  shuffling entries and columns, and repeating every column moved no edge at all.
+- 2,000 timetables in native, JavaScript and WebAssembly builds of the caller, whose answers were
+  the same to the byte. `stet release --scripts` passes on a copy of the package.
+- Timings of a year's television on 20 channels, of 300 to 10,000 staggered columns, and of 740,000
+  named breaks. None took over 2 s.
+- What a refusal names in a tie or among several faults, and the demo's largest and bad arguments.
+
+### For the owner to decide
+Each of these keeps the rules in NOTES.md, but could hurt a user.
+
+1. **An hour of a limited night can label the next day's first talk.** One column: 9:30–17:30 (100),
+   33:30–41:30 (100). Page 400, limit 20, `hour_marks(14)`. The second day starts at 210. The night's
+   8:00 (32:00) is marked at 208 and crowds out 10:00, so a 9:30 talk seems to start at 8:00, and the
+   next label is 11:00. Unlike item 1 above, the limit is larger than the labels, and no entry starts
+   on the hour, so letting a day's first hour win wouldn't help. Should hours in idle time give way
+   to the others, or go unmarked in a squeezed stretch?
+2. **A page can have no hour mark at all.** Ten back-to-back five-minute talks from 10:05, each 60
+   tall, make two pages of 300: 10:05–10:30 and 10:30–10:55. Neither has a mark, so a caller who
+   draws only the marks shows no time on them. That happened on 35 of 2,463 pages of 400, for random
+   programs with four to eight rooms. README.md could tell callers to label `page.start` too.
+3. **One entry that runs overnight turns the idle limit off.** Add a second column with 9:00–34:00
+   (20), such as an exhibition, to the ticket's case 1. With a limit of 20, the night takes 240 of
+   the 300 again. The ticket asks for this, but the caller then has to split such an entry by day.
+4. **A taller page can make an entry shorter.** First column: 9:00–9:05 (40), 9:05–10:05 (60).
+   Second: 10:00–10:05 (20). Third: 10:00–11:30 (60). The second column's entry is 59 tall on a page
+   of 101, and 20 on a page of 151. That's the right answer by rule 6, and its text still fits, but a
+   box shrinks as the reader enlarges the window.
+5. **A few minutes past a named break can take a whole page.** One column: 9:00–17:00 (100),
+   20:00–24:05 (40). With pages of 400 and a break at 24:00, the second page is just the last five
+   minutes of the party, 400 tall. A break at each midnight will meet this, where one at 4:00 won't.
