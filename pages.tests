@@ -314,3 +314,12 @@ test "later times are found further on, and each comes back from where it's foun
     }
   }
 }
+
+test "each page's hour marks go by its own long stretches" {
+  pages = lay_out_pages([column([11h, 13h, 33h].map(start => entry(start, start + 1h, 40)))], 81)
+  marked = pages.map(page => {
+    page.layout.hour_marks(14).map(mark => (mark.time / 1h, mark.position.whole))
+  })
+
+  expect marked == [[(11, 0), (13, 41), (14, 81)], [(33, 0), (34, 81)]]
+}

@@ -432,3 +432,67 @@ test "any idle limit is kept on any page that's tall enough without it" (
   expect layout.tallest_idle(columns) <= max(idle_limit, 1)
   expect layout.position_of(last) == Position(page_height)
 }
+
+fn hours_and_rows(layout: Layout, min_spacing: Length) -> List<(Int, Int)> {
+  layout.hour_marks(min_spacing).map(mark => (mark.time / 1h, mark.position.whole))
+}
+
+test "the afternoon isn't labeled with the morning's last hour" {
+  layout = lay_out([column([entry(11h, 12h, 40), entry(13h, 14h, 40)])], 81)
+  expect hours_and_rows(layout, 14) == [(11, 0), (13, 41), (14, 81)]
+}
+
+test "an hour of the night labels neither the evening's end nor the morning's first talk" {
+  days = [column([entry(9h + 30m, 17h + 30m, 100), entry(33h + 30m, 41h + 30m, 100)])]
+  layout = lay_out(days, 400, limited(20))
+  expect marked_hours(layout, 14)
+    == [10, 11, 12, 13, 14, 15, 16, 17, 34, 35, 36, 37, 38, 39, 40, 41]
+  expect hours_and_rows(layout, 14)[7..9] == [(17, 178), (34, 221)]
+}
+
+test "an hour before the night is left out if it's just above the morning's first talk" {
+  rooms = [
+    column([entry(16h, 17h, 40), entry(33h + 30m, 34h + 30m, 40)]),
+    column([entry(16h, 17h + 15m, 40)]),
+  ]
+
+  layout = lay_out(rooms, 82)
+  expect layout.rectangles[0][1].y == 42
+  expect hours_and_rows(layout, 14) == [(16, 0), (34, 62)]
+}
+
+test "exactly the spacing is far enough from either end of a long stretch" {
+  layout = lay_out([column([entry(16h, 17h, 30), entry(33h, 34h, 30)])], 132, limited(32))
+  expect layout.squeezed == [Stretch { start: 17h, end: 33h, top: 50, bottom: 82 }]
+  expect hours_and_rows(layout, 16) == [(16, 0), (17, 50), (25, 66), (33, 82), (34, 132)]
+  expect hours_and_rows(layout, each(17, 32)) == [(16, 0), (17, 50), (33, 82), (34, 132)]
+  expect marked_hours(layout, 33) == [16, 33, 34]
+  expect marked_hours(layout, 0) == List.filled_by(19, at => 16 + at)
+}
+
+test "a changeover isn't long, even if it's squeezed" {
+  layout = lay_out([column([entry(10h + 5m, 10h + 55m, 40), entry(11h + 5m, 11h + 55m, 40)])], 81)
+  expect layout.squeezed.size == 1 and hours_and_rows(layout, 14) == [(11, 40)]
+}
+
+test "a stretch that's a microsecond short of an hour isn't long" {
+  layout = lay_out([column([entry(11h, 12h, 40), entry(13h - 1us, 14h, 40)])], 81)
+  expect hours_and_rows(layout, 14) == [(11, 0), (12, 40), (14, 81)]
+}
+
+test "a lunch that has its share isn't long" {
+  layout = lay_out([column([entry(11h, 12h + 30m, 20), entry(14h, 15h, 20)])], 96)
+  expect hours_and_rows(layout, 14) == [(11, 0), (12, 24), (13, 48), (14, 72), (15, 96)]
+}
+
+test "an hour at which an entry starts may be marked just above a long stretch's end" {
+  layout = lay_out([column([9h, 33h, 57h].map(start => entry(start, start + 1h, 10)))], 32)
+  expect hours_and_rows(layout, 14) == [(9, 0), (57, 22)]
+}
+
+test "the hours of a mistaken year are skipped at once" {
+  later = 17_756_520h
+  days = [column([entry(9h, 10h, 30), entry(later + 9h, later + 10h, 30)])]
+  expect hours_and_rows(lay_out(days, 300, limited(20)), 14)
+    == [(9, 0), (10, 140), (17_756_529, 160), (17_756_530, 300)]
+}
