@@ -217,3 +217,10 @@ pub spec fn Axis.is_steady(self, time: Duration, position: Position) -> Bool {
 pub spec fn Axis.has_point(self, time: Duration, y: Int) -> Bool {
   any at in 0..@times.size { @times[at] == time and @positions[at] == y }
 }
+
+// Whether these stretches start and end at points of the axis, and run from the top down.
+pub spec fn Axis.has_stretches(self, stretches: [Stretch]) -> Bool {
+  (every stretch in stretches {
+    @has_point(stretch.start, stretch.top) and @has_point(stretch.end, stretch.bottom)
+  }) and every i in 1..stretches.size { stretches[i - 1].end <= stretches[i].start }
+}

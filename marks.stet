@@ -2,7 +2,7 @@
 
 part proofs/marks
 
-import ./axis { Axis, Position }
+import ./axis { Axis, Position, Stretch }
 import ./entries { Length }
 
 const micros_per_hour = 3_600_000_000
@@ -108,6 +108,24 @@ pub spec fn are_hours(marks: [HourMark], scale: Axis) -> Bool {
 pub spec fn are_apart(marks: [HourMark], min_spacing: Int) -> Bool {
   every j in 0..marks.size {
     every i in 0..j { is_clear_of(marks[i], marks[j], min_spacing) }
+  }
+}
+
+// Whether a label for this time could be read as the time at one end of a long stretch, which is a
+// squeezed one of an hour or more. It could if it's less than the spacing above the stretch's end,
+// or is inside the stretch and less than that below its start.
+pub spec fn is_misleading(
+  time: Duration,
+  scale: Axis,
+  squeezed: [Stretch],
+  min_spacing: Int,
+) -> Bool {
+  position = scale.position_of(time) else return false
+  any stretch in squeezed {
+    (top, bottom) = (Position(stretch.top), Position(stretch.bottom))
+    is_near_end = position < bottom and not position.is_above_by(bottom, min_spacing)
+    is_near_start = top < position < bottom and not top.is_above_by(position, min_spacing)
+    stretch.end - stretch.start >= 1h and (is_near_end or is_near_start)
   }
 }
 

@@ -1,4 +1,5 @@
 // A slow, plain version of the rules, which calls none of the package's code.
+import ./axis { Stretch }
 import ./entries { Column }
 
 pub fn times_in(columns: [Column]) -> List<Duration> {
@@ -112,12 +113,28 @@ fn solve(rules: [Rule], count: Int) -> List<F64>? {
 }
 
 // Returns the hours to mark, out of all the hours and their positions. Each in turn is kept unless
-// it's too close to one that has been, and those at which an entry starts or ends go first.
-pub fn marked_hours(columns: [Column], hours: [(Duration, F64)], spacing: Int) -> List<Duration> {
+// it's too close to one that has been, and those at which an entry starts or ends go first. Beside
+// the end of a long stretch, or inside its start, only an hour at which an entry starts gets a
+// turn.
+pub fn marked_hours(
+  columns: [Column],
+  squeezed: [Stretch],
+  hours: [(Duration, F64)],
+  spacing: Int,
+) -> List<Duration> {
+  long = squeezed.filter(stretch => stretch.end - stretch.start >= 1h)
+  remaining = hours.filter(((hour, y)) => {
+    columns.any(column => column.entries.any(entry => entry.start == hour))
+      or not long.any(stretch => {
+        (hour < stretch.end and collide(y, F64(stretch.bottom), spacing))
+          or (stretch.start < hour < stretch.end and collide(y, F64(stretch.top), spacing))
+      })
+  })
+
   times = times_in(columns)
   var kept = List<(Duration, F64)>()
   for is_boundary in [true, false] {
-    for (hour, y) in hours {
+    for (hour, y) in remaining {
       if times.has(hour) == is_boundary and kept.all(other => not collide(other.1, y, spacing)) {
         kept.push((hour, y))
       }

@@ -145,6 +145,32 @@ pub proof fn whole_parts_stay_apart(layout: Layout, min_spacing: Length) {
   }
 }
 
+// A talk that follows a squeezed lunch or night has no label just above it, unless that's for an
+// hour at which one of the caller's entries starts.
+pub proof fn no_earlier_hour_labels_a_talk(
+  layout: Layout,
+  columns: [Column],
+  page_height: Int,
+  min_spacing: Length,
+  c: Size,
+  i: Size,
+) {
+  require layout.places(columns, page_height) and layout.reports_squeezed(columns)
+  require c < columns.size and i < columns[c].entries.size
+
+  spec talk = columns[c].entries[i]
+
+  require any idle in layout.squeezed { idle.end == talk.start and idle.end - idle.start >= 1h }
+
+  claim every mark in layout.hour_marks(min_spacing) {
+    mark.time >= talk.start
+      or mark.position.is_above_by(Position(layout.rectangles[c][i].y), min_spacing)
+      or any column in columns {
+        any entry in column.entries { entry.start == mark.time }
+      }
+  }
+}
+
 pub proof fn gaps_are_kept(
   layout: Layout,
   columns: [Column],

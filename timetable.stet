@@ -51,6 +51,7 @@ pub type Layout {
   pub readonly squeezed: List<Stretch>,
   axis: Axis,
 }
+  claim @axis.has_stretches(@squeezed)
 
 // Places the entries on a page, with the first start at its top and the last end at its bottom.
 pub fn lay_out(columns: [Column], page_height: Length, spacing: Spacing = Spacing {}) -> Layout
@@ -142,6 +143,10 @@ pub fn Layout.hour_marks(self, min_spacing: Length = 0) -> List<HourMark> {
   claim never panics
   claim terminates
   claim marks.are_hours(result, @axis) and marks.are_apart(result, min_spacing)
+  claim every mark in result {
+    @has_start_at(mark.time) or not marks.is_misleading(mark.time, @axis, @squeezed, min_spacing)
+  }
+
   claim marks.has_boundary_hours(result, @axis, min_spacing)
   claim marks.has_other_hours(result, @axis, min_spacing)
 
@@ -249,6 +254,13 @@ pub spec fn Layout.places(self, columns: [Column], page_height: Int) -> Bool {
         and @axis.has_point(entry.start, top)
         and @axis.has_point(entry.end, bottom)
     }
+  }
+}
+
+// Whether some rectangle's top is at this time.
+pub spec fn Layout.has_start_at(self, time: Duration) -> Bool {
+  any boxes in @rectangles {
+    any box in boxes { @axis.has_point(time, box.y) }
   }
 }
 

@@ -255,10 +255,16 @@ test "hour labels don't collide when they're drawn at their exact positions" {
 
 type LabelHeight = Int where 0 <= it <= 40
 
-test "the hour marks are the plain model's" (plan: Plan, spare: u8, min_spacing: LabelHeight) {
+test "the hour marks are the plain model's" (
+  plan: Plan,
+  spare: u8,
+  idle_limit: SmallLimit,
+  min_spacing: LabelHeight,
+) {
+  spacing = each(Spacing {}, limited(idle_limit))
   for step in [5m, 30m, 1h] {
     columns = columns_of(plan, step)
-    layout = lay_out(columns, model.shortest_page(columns, 1) + spare)
+    layout = lay_out(columns, model.shortest_page(columns, 1) + spare, spacing)
     [first, .., last] = model.times_in(columns) else return
     var hours = List<(Duration, F64)>()
     for hour in first / 1h..=last / 1h {
@@ -268,7 +274,8 @@ test "the hour marks are the plain model's" (plan: Plan, spare: u8, min_spacing:
     }
 
     marks = layout.hour_marks(min_spacing)
-    expect marks.map(mark => mark.time) == model.marked_hours(columns, hours, min_spacing)
+    expect marks.map(mark => mark.time)
+      == model.marked_hours(columns, layout.squeezed, hours, min_spacing)
     expect marks.all(mark => layout.position_of(mark.time) == mark.position)
   }
 }
