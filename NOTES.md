@@ -1,10 +1,13 @@
 # Notes
 
 ## Open questions
-There are none.
+- Does a piece that continues from the page before count as an entry that starts at the page's top?
+  For the hour marks it does, since each page is laid out as its pieces would be on their own. So
+  with a break at 17:00 and a piece of 17:00–17:30 that's 10 tall, 17:00 keeps its label although
+  it's only 11 above the next morning's first talk, as it would for a whole entry.
 
 ## Rules that must always hold
-Where there are several pages, 1 to 4, 6 and 10 hold on each.
+Where there are several pages, 1 to 4, 6, 10, 12 and 13 hold on each.
 
 1. Things that happen at the same time are level, in every column.
 2. A later time is always lower on the same page, or on a later page.
@@ -21,6 +24,11 @@ Where there are several pages, 1 to 4, 6 and 10 hold on each.
 10. Spare room never makes an idle stretch taller than my limit, not even by rounding.
 11. Setting a limit never turns a timetable that fits into one that doesn't, and never moves a page
     break.
+12. No label is closer than my spacing above the first talk after a long stretch, unless an entry
+    starts at its hour. A stretch is long if it's reported as squeezed and lasts an hour or more.
+13. Labels never collide, and an hour is only left out by README.md's rule for long stretches, or
+    for a mark that has priority.
+14. Hours that are left out cost no time.
 
 ## Other rules
 - Entries that overlap within a column are refused, and two of them are named. Putting them side by
@@ -44,9 +52,8 @@ Where there are several pages, 1 to 4, 6 and 10 hold on each.
   microsecond.
 - Hours count from the caller's midnight, and may be negative. Time zones and clock changes are the
   caller's job.
-- When not every hour mark fits, hours at which an entry starts or ends are kept first, and
-  otherwise the earlier hour is. Their spacing is measured between their exact positions, so an hour
-  can be left out although its `whole` part alone would have had room.
+- The hour marks' spacing is measured between exact positions, so an hour can be left out although
+  its `whole` part alone would have had room.
 - An idle stretch counts as squeezed only if it's at least a whole unit short of its share, so
   rounding never makes it one.
 - For one page, a chain runs from the first time to the last. Where an entry and a gap tie, it names

@@ -54,7 +54,7 @@ include any padding in them.
 | `min_height(columns, spacing)` | The height of the shortest page that would do. If that's over 2^32 - 1, none will. |
 | `layout.rectangles[c][i]` | The `x`, `y`, `width` and `height` of `columns[c].entries[i]`. |
 | `layout.squeezed` | Each stretch that's idle in every column and has less than its proportional share, as `start`, `end`, `top` and `bottom`. |
-| `layout.hour_marks(min_spacing)` | Each whole hour's `time` and `position`. Pass your labels' height to leave out those that would collide. |
+| `layout.hour_marks(min_spacing)` | Each whole hour's `time` and `position`. Pass your labels' height to leave out those that would [collide or mislead](#labeling-the-hours). |
 | `layout.position_of(time)` | A `Position`, or none off the axis. Read its `whole` or `to_float()`, or compare it with `<`. |
 | `layout.time_at(Position(y))` | The time there, rounded up to a microsecond, or none off the axis. |
 
@@ -74,6 +74,24 @@ proportional scale fits, and keeps any idle limit, that's the result, rounded to
 5,000 that were arranged to be slow take 0.3 s, and 40,000 take 20 s. Without a `min_spacing`,
 `hour_marks` lists every hour however short the page is, which takes 200 MB for a thousand years. So
 pass one if the times come from outside.
+
+## Labeling the hours
+Give `hour_marks` your labels' height as its `min_spacing`. With no spacing, it lists every hour.
+
+A label beside a squeezed lunch or night can be read as the wrong time, as when 12:00 is a unit above
+a talk that starts at 13:00. So call a stretch *long* if it's in `squeezed` and lasts an hour or
+more. An hour at which no entry starts is left out if either of these holds:
+- It's above the end of a long stretch, by less than the spacing. It may be inside the stretch, at
+  its start or before it.
+- It's strictly inside a long stretch, and below that stretch's start by less than the spacing.
+
+Such an hour crowds out no other. Each of the rest is marked unless it's closer than the spacing to
+a mark that has priority. Hours at which an entry starts or ends have priority over the others, and
+otherwise the earlier hour does.
+
+Distances go by exact positions, and exactly the spacing is far enough. Each of several pages goes
+by its own stretches and pieces, so a piece that continues from the page before counts as starting
+at the top.
 
 ## Limiting idle stretches
 A night between two days would take most of a tall page's spare room. Give the spacing an
@@ -211,8 +229,10 @@ and its `squeezed`. What's proved of those pages is under "Several pages" and "T
 **Hour marks**
 - Each mark is at a whole hour's position. They run from the top down, and are at least
   `min_spacing` apart. So are their positions' `whole` parts.
-- An hour is only left out if it's closer than that to a mark that has priority. Hours at which an
-  entry starts or ends have priority over the others, and otherwise the earlier hour does.
+- No mark is closer than that above the first talk after a long stretch, or strictly inside a long
+  stretch and closer than that to its start, unless an entry starts at its hour.
+- An hour is only left out by that rule, or if it's closer than `min_spacing` to a mark that has
+  priority.
 - `hour_marks` always finishes. It can't panic, and nor can `position_of` or `time_at`.
 
 **Refusals of one page**
@@ -261,4 +281,5 @@ and its `squeezed`. What's proved of those pages is under "Several pages" and "T
 - Which bad entry is named when there are several, and that a chain names an entry rather than a gap
   that ties with it. For several pages, which entry or gap is named. That an idle limit doesn't
   change what's named.
+- That the hours which `hour_marks` leaves out cost no time.
 - `to_float()`, the default sizes, and the wording of failures.

@@ -10,27 +10,38 @@ const micros_per_hour = 3_600_000_000
 pub data HourMark { time: Duration, position: Position }
 
 // Where there isn't room for every hour, those at which an entry starts or ends are placed first.
-// Otherwise 7:00 in a squeezed night could crowd out the 9:00 at which the day begins.
-pub fn hour_marks(scale: Axis, min_spacing: Length) -> List<HourMark> {
+// An hour that could be read as the time at one end of a lunch or a night is left out, unless an
+// entry starts then. `tops` has the position of each start.
+pub fn hour_marks(
+  scale: Axis,
+  squeezed: [Stretch],
+  tops: Set<Int>,
+  min_spacing: Length,
+) -> List<HourMark> {
+  proved require scale.has_stretches(squeezed)
   claim are_hours(result, scale) and are_apart(result, min_spacing)
-  claim has_boundary_hours(result, scale, min_spacing)
-    and has_other_hours(result, scale, min_spacing)
+  claim do_not_mislead(result, scale, squeezed, tops, min_spacing)
+  claim has_boundary_hours(result, scale, squeezed, tops, min_spacing)
+    and has_other_hours(result, scale, squeezed, min_spacing)
 
   proof positions_keep_order(scale)
+  proof stretches_keep_order(scale, squeezed)
+  long = squeezed.filter(stretch => stretch.end - stretch.start >= 1h)
+  prove are_the_long_ones(long, squeezed)
   var marks = List<HourMark>()
-  anchors = boundary_marks(scale, min_spacing)
+  anchors = boundary_marks(scale, long, tops, min_spacing)
   for at, anchor in anchors {
     invariant are_hours(marks, scale) and are_apart(marks, min_spacing)
+    invariant do_not_mislead(marks, scale, long, tops, min_spacing)
     invariant if at == 0 { marks.size == 0 } else { marks.last() == anchors[at - 1] }
-    invariant is_done_so_far(marks, scale, min_spacing)
+    invariant is_done_so_far(marks, scale, long, min_spacing)
 
-    while next_mark(scale, marks.last(), min_spacing) is some(mark)
-        and mark.time < anchor.time
-        and has_room(mark, anchor, min_spacing) {
+    while mark_between(scale, long, marks.last(), anchor, min_spacing) is some(mark) {
       decreases time_left(marks)
       invariant are_hours(marks, scale) and are_apart(marks, min_spacing)
+      invariant do_not_mislead(marks, scale, long, tops, min_spacing)
       invariant every i in 0..at { marks.has(anchors[i]) }
-      invariant is_done_so_far(marks, scale, min_spacing)
+      invariant is_done_so_far(marks, scale, long, min_spacing)
 
       // This is why the anchor can be added without a test.
       invariant every each in marks { is_clear_of(each, anchor, min_spacing) }
@@ -41,22 +52,31 @@ pub fn hour_marks(scale: Axis, min_spacing: Length) -> List<HourMark> {
     marks.push(anchor)
   }
 
-  while next_mark(scale, marks.last(), min_spacing) is some(mark) {
+  while mark_between(scale, long, marks.last(), none, min_spacing) is some(mark) {
     decreases time_left(marks)
     invariant are_hours(marks, scale) and are_apart(marks, min_spacing)
+    invariant do_not_mislead(marks, scale, long, tops, min_spacing)
     invariant every anchor in anchors { marks.has(anchor) }
-    invariant is_done_so_far(marks, scale, min_spacing)
+    invariant is_done_so_far(marks, scale, long, min_spacing)
 
     marks.push(mark)
   }
 
+  proof short_ones_do_not_matter(long, squeezed, scale, min_spacing)
   marks
 }
 
-fn boundary_marks(scale: Axis, min_spacing: Length) -> List<HourMark> {
+fn boundary_marks(
+  scale: Axis,
+  long: [Stretch],
+  tops: Set<Int>,
+  min_spacing: Length,
+) -> List<HourMark> {
+  proved require are_long_stretches(long, scale)
   claim are_hours(result, scale) and are_apart(result, min_spacing)
   claim every mark in result { scale.times.has(mark.time) }
-  claim has_boundary_hours(result, scale, min_spacing)
+  claim do_not_mislead(result, scale, long, tops, min_spacing)
+  claim has_boundary_hours(result, scale, long, tops, min_spacing)
 
   var marks = List<HourMark>()
   for at, time in scale.times {
@@ -65,10 +85,75 @@ fn boundary_marks(scale: Axis, min_spacing: Length) -> List<HourMark> {
     if time.micros() % micros_per_hour != 0 { continue }
     mark = HourMark { time, position: Position(scale.positions[at]) }
     if marks.last() is some(previous) and not has_room(previous, mark, min_spacing) { continue }
-    marks.push(mark)
+    if misleading_until(long, mark.position, min_spacing) is none or tops.has(mark.position.whole) {
+      marks.push(mark)
+    }
   }
 
   marks
+}
+
+// Returns the first hour that has room between two marks, and wouldn't mislead. It jumps over the
+// ones that would, and looks no further than the following mark, so that each long stretch is only
+// passed once.
+fn mark_between(
+  scale: Axis,
+  long: [Stretch],
+  previous: HourMark?,
+  following: HourMark?,
+  min_spacing: Length,
+) -> HourMark? {
+  proved require are_long_stretches(long, scale)
+  claim if result is some(mark) {
+    is_on_the_hour(mark, scale)
+      and is_between(mark, previous, following, min_spacing)
+      and not is_misleading(mark.time, scale, long, min_spacing)
+  }
+
+  claim every hour: Duration {
+    if could_be_marked(hour, scale, long, previous, following, min_spacing) {
+      result is some(mark) and mark.time <= hour
+    }
+  }
+
+  proof positions_keep_order(scale)
+  var mark = try next_mark(scale, previous, min_spacing)
+  loop {
+    decreases (1 << 60) - mark.time.micros()
+    invariant is_on_the_hour(mark, scale) and is_between(mark, previous, none, min_spacing)
+    invariant every hour: Duration {
+      if could_be_marked(hour, scale, long, previous, following, min_spacing) { mark.time <= hour }
+    }
+
+    if following is some(anchor)
+        and not (mark.time < anchor.time and has_room(mark, anchor, min_spacing)) {
+      return none
+    }
+
+    limit = misleading_until(long, mark.position, min_spacing) else return mark
+    proof rounds_up_for_every_time(scale, limit)
+    mark = try first_hour_from(scale, (try scale.time_at(limit)).micros())
+  }
+}
+
+// If a label here could be read as the time at one end of a long stretch, returns a lower position,
+// and so could every label on the way to it. Otherwise returns none.
+fn misleading_until(long: [Stretch], position: Position, min_spacing: Length) -> Position? {
+  proved require are_in_order(long)
+  claim (result is not none) == any stretch in long { is_beside(position, stretch, min_spacing) }
+  claim if result is some(limit) {
+    position < limit and any stretch in long {
+      limit <= Position(stretch.bottom) and every other: Position {
+        if position <= other < limit { is_beside(other, stretch, min_spacing) }
+      }
+    }
+  }
+
+  // Only the first stretch that ends below here matters, since the rest end further down.
+  stretch = try long.get(long.partition_point(each => each.bottom <= position.whole))
+  (top, bottom) = (Position(stretch.top), Position(stretch.bottom))
+  if position > Position(stretch.bottom - min_spacing) { return bottom }
+  if top < position < top.lowered_by(min_spacing) { top.lowered_by(min_spacing) } else { none }
 }
 
 // Returns the first hour that's far enough below the previous mark. It jumps there, so the hours
@@ -91,7 +176,11 @@ fn next_mark(scale: Axis, previous: HourMark?, min_spacing: Length) -> HourMark?
     (try scale.times.first()).micros()
   }
 
-  time = try Duration.checked_from_micros(earliest.ceil_div(micros_per_hour) * micros_per_hour)
+  first_hour_from(scale, earliest)
+}
+
+fn first_hour_from(scale: Axis, micros: Int) -> HourMark? {
+  time = try Duration.checked_from_micros(micros.ceil_div(micros_per_hour) * micros_per_hour)
   HourMark { time, position: try scale.position_of(time) }
 }
 
@@ -122,23 +211,56 @@ pub spec fn is_misleading(
 ) -> Bool {
   position = scale.position_of(time) else return false
   any stretch in squeezed {
-    (top, bottom) = (Position(stretch.top), Position(stretch.bottom))
-    is_near_end = position < bottom and not position.is_above_by(bottom, min_spacing)
-    is_near_start = top < position < bottom and not top.is_above_by(position, min_spacing)
-    stretch.end - stretch.start >= 1h and (is_near_end or is_near_start)
+    stretch.end - stretch.start >= 1h and is_beside(position, stretch, min_spacing)
+  }
+}
+
+spec fn is_beside(position: Position, stretch: Stretch, min_spacing: Int) -> Bool {
+  (top, bottom) = (Position(stretch.top), Position(stretch.bottom))
+  is_near_end = position < bottom and not position.is_above_by(bottom, min_spacing)
+  is_near_start = top < position < bottom and not top.is_above_by(position, min_spacing)
+  is_near_end or is_near_start
+}
+
+spec fn do_not_mislead(
+  marks: [HourMark],
+  scale: Axis,
+  squeezed: [Stretch],
+  tops: Set<Int>,
+  min_spacing: Int,
+) -> Bool {
+  every mark in marks {
+    not is_misleading(mark.time, scale, squeezed, min_spacing)
+      or (scale.times.has(mark.time) and tops.has(mark.position.whole))
   }
 }
 
 // Whether each hour at which an entry starts or ends is marked, unless an earlier such hour's mark
-// is too close.
-pub spec fn has_boundary_hours(marks: [HourMark], scale: Axis, min_spacing: Int) -> Bool {
-  every time in scale.times { is_settled_by_boundary(time, marks, scale, min_spacing) }
+// is too close, or it would mislead and no entry starts then.
+pub spec fn has_boundary_hours(
+  marks: [HourMark],
+  scale: Axis,
+  squeezed: [Stretch],
+  tops: Set<Int>,
+  min_spacing: Int,
+) -> Bool {
+  every at, time in scale.times {
+    is_settled_by_boundary(time, marks, scale, min_spacing)
+      or (is_misleading(time, scale, squeezed, min_spacing) and not tops.has(scale.positions[at]))
+  }
 }
 
-// Whether each hour on the axis is marked, unless a mark is too close that's earlier, or is at a
-// start or an end.
-pub spec fn has_other_hours(marks: [HourMark], scale: Axis, min_spacing: Int) -> Bool {
-  every time: Duration { is_settled(time, marks, scale, min_spacing) }
+// Whether each hour on the axis is marked, unless it would mislead, or a mark is too close that's
+// earlier, or is at a start or an end.
+pub spec fn has_other_hours(
+  marks: [HourMark],
+  scale: Axis,
+  squeezed: [Stretch],
+  min_spacing: Int,
+) -> Bool {
+  every time: Duration {
+    is_settled(time, marks, scale, min_spacing) or is_misleading(time, scale, squeezed, min_spacing)
+  }
 }
 
 spec fn is_hour(time: Duration) -> Bool { time.micros() % 1h.micros() == 0 }

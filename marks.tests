@@ -1,7 +1,7 @@
 import ./model { collide }
 
 fn hours_and_rows(scale: Axis, min_spacing: Length) -> List<(Int, Int)> {
-  hour_marks(scale, min_spacing).map(mark => (mark.time / 1h, mark.position.whole))
+  hour_marks(scale, [], Set(), min_spacing).map(mark => (mark.time / 1h, mark.position.whole))
 }
 
 test "every whole hour on the axis is marked, before midnight too" {
@@ -10,7 +10,8 @@ test "every whole hour on the axis is marked, before midnight too" {
 }
 
 test "an axis may have no whole hour" {
-  expect hour_marks(each(Axis([], []), Axis([9h + 1us, 10h - 1us], [0, 50])), 0).is_empty()
+  expect hour_marks(each(Axis([], []), Axis([9h + 1us, 10h - 1us], [0, 50])), [], Set(), 0)
+    .is_empty()
 }
 
 test "a squeezed night doesn't crowd out the hour at which the day begins" {
@@ -20,7 +21,14 @@ test "a squeezed night doesn't crowd out the hour at which the day begins" {
 
 test "the work depends on the marks that fit, and not on the hours" {
   limit = (1 << 60) * 1us
-  expect hour_marks(Axis([-limit, limit], [0, 1000]), 100).size == 10
+  expect hour_marks(Axis([-limit, limit], [0, 1000]), [], Set(), 100).size == 10
+}
+
+test "the hours at either end of a long stretch are jumped over too" {
+  limit = (1 << 60) * 1us
+  scale = Axis([-limit, limit], [0, 1050])
+  expect hour_marks(scale, [scale.stretch(0)], Set(), 100).map(mark => mark.position.whole)
+    == [100, 200, 300, 400, 500, 600, 700, 800, 900]
 }
 
 type Spacing = Int where 0 <= it <= 30
@@ -36,7 +44,7 @@ test "an hour is left out only if a mark is too close to it" (
   }
 
   scale = Axis(times, positions)
-  marks = hour_marks(scale, min_spacing)
+  marks = hour_marks(scale, [], Set(), min_spacing)
   for mark in marks {
     expect mark.time == 1h * (mark.time / 1h) and scale.position_of(mark.time) == mark.position
   }

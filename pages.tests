@@ -323,3 +323,10 @@ test "each page's hour marks go by its own long stretches" {
 
   expect marked == [[(11, 0), (13, 41), (14, 81)], [(33, 0), (34, 81)]]
 }
+
+test "for the hour marks, a piece starts at the break that cut it" {
+  columns = [column([entry(16h, 17h + 30m, 10), entry(33h + 30m, 34h + 30m, 40)])]
+  page = lay_out_pages(columns, 51, named_breaks: [17h])[1]
+  expect page.edges() == [(0, 10), (11, 51)]
+  expect page.layout.hour_marks(14).map(mark => mark.time) == [17h, 34h]
+}

@@ -138,7 +138,7 @@ pub fn Layout.time_at(self, position: Position) -> Duration? {
 
 // Returns the whole hours on the axis, from the top down. To keep labels from colliding, pass their
 // height as `min_spacing`, and the hours that would be closer than that to another mark are left
-// out.
+// out. So are those that could be read as the time at one end of a squeezed lunch or night.
 pub fn Layout.hour_marks(self, min_spacing: Length = 0) -> List<HourMark> {
   claim never panics
   claim terminates
@@ -147,10 +147,26 @@ pub fn Layout.hour_marks(self, min_spacing: Length = 0) -> List<HourMark> {
     @has_start_at(mark.time) or not marks.is_misleading(mark.time, @axis, @squeezed, min_spacing)
   }
 
-  claim marks.has_boundary_hours(result, @axis, min_spacing)
-  claim marks.has_other_hours(result, @axis, min_spacing)
+  claim marks.has_boundary_hours(result, @axis, @squeezed, @tops(), min_spacing)
+  claim marks.has_other_hours(result, @axis, @squeezed, min_spacing)
 
-  marks.hour_marks(@axis, min_spacing)
+  marks.hour_marks(@axis, @squeezed, @tops(), min_spacing)
+}
+
+// Returns the positions at which entries start.
+fn Layout.tops(self) -> Set<Int> {
+  claim every y: Int {
+    result.has(y) == any boxes in @rectangles {
+      any box in boxes { box.y == y }
+    }
+  }
+
+  var tops = Set<Int>()
+  for boxes in @rectangles {
+    for box in boxes { tops.add(box.y) }
+  }
+
+  tops
 }
 
 // Returns a position for each of the grid's times, on a scale that's as proportional as it can be.

@@ -3,10 +3,12 @@
 part of marks
 
 // Whether every hour down to the last mark has been dealt with.
-spec fn is_done_so_far(marks: [HourMark], scale: Axis, min_spacing: Int) -> Bool {
+spec fn is_done_so_far(marks: [HourMark], scale: Axis, long: [Stretch], min_spacing: Int) -> Bool {
   last = marks.last() else return true
   every time: Duration {
-    time > last.time or is_settled(time, marks, scale, min_spacing)
+    time > last.time
+      or is_settled(time, marks, scale, min_spacing)
+      or is_misleading(time, scale, long, min_spacing)
   }
 }
 
@@ -23,6 +25,68 @@ spec fn could_follow(previous: HourMark?, time: Duration, scale: Axis, min_spaci
   is_hour(time)
     and is_on_the_hour(mark, scale)
     and is_clear_of(mark, HourMark { time, position }, min_spacing)
+}
+
+// Whether this is an hour on the axis that has room between two marks, and wouldn't mislead.
+spec fn could_be_marked(
+  time: Duration,
+  scale: Axis,
+  long: [Stretch],
+  previous: HourMark?,
+  following: HourMark?,
+  min_spacing: Int,
+) -> Bool {
+  position = scale.position_of(time) else return false
+  could_follow(previous, time, scale, min_spacing)
+    and is_between(HourMark { time, position }, none, following, min_spacing)
+    and not is_misleading(time, scale, long, min_spacing)
+}
+
+spec fn is_between(
+  mark: HourMark,
+  previous: HourMark?,
+  following: HourMark?,
+  min_spacing: Int,
+) -> Bool {
+  (if previous is some(above) { is_clear_of(above, mark, min_spacing) })
+    and if following is some(below) { is_clear_of(mark, below, min_spacing) }
+}
+
+spec fn are_in_order(stretches: [Stretch]) -> Bool {
+  every j in 0..stretches.size {
+    every i in 0..j { stretches[i].bottom <= stretches[j].top }
+  }
+}
+
+spec fn are_long_stretches(long: [Stretch], scale: Axis) -> Bool {
+  are_in_order(long) and every stretch in long {
+    stretch.end - stretch.start >= 1h and scale.has_point(stretch.end, stretch.bottom)
+  }
+}
+
+spec fn are_the_long_ones(long: [Stretch], squeezed: [Stretch]) -> Bool {
+  (every stretch in long { squeezed.has(stretch) })
+    and every stretch in squeezed { stretch.end - stretch.start < 1h or long.has(stretch) }
+}
+
+proof fn short_ones_do_not_matter(
+  long: [Stretch],
+  squeezed: [Stretch],
+  scale: Axis,
+  min_spacing: Int,
+) {
+  require are_the_long_ones(long, squeezed)
+  claim every time: Duration {
+    is_misleading(time, scale, long, min_spacing)
+      == is_misleading(time, scale, squeezed, min_spacing)
+  }
+}
+
+proof fn stretches_keep_order(scale: Axis, stretches: [Stretch]) {
+  require scale.has_stretches(stretches)
+  claim are_in_order(stretches)
+
+  if stretches.size > 1 { stretches_keep_order(scale, stretches[..stretches.size - 1]) }
 }
 
 proof fn positions_keep_order(scale: Axis) {

@@ -109,6 +109,21 @@ fn check_idle_limit(count: Size) {
   }
 }
 
+// Every hour but the last is just above the end of a long stretch, so a search for the next one
+// that isn't mustn't run to the bottom of the page after each mark.
+fn check_hour_marks(count: Size) {
+  entries =
+    List.filled_by(count, day => Entry { start: 24h * day, end: 24h * day + 1h, height: 10 })
+  layout = lay_out([Column { entries }], 11 * count - 1)
+  began = Clock.monotonic()
+  marks = layout.hour_marks(14)
+  elapsed = Clock.monotonic() - began
+  Log.line("hour marks for {count} squeezed days: {elapsed}")
+  expected = List.filled_by(count / 2, at => 48h * at) + [entries[count - 1].end]
+  if marks.map(mark => mark.time) != expected { panic("the wrong hours are marked") }
+  if elapsed > 10s { panic("the hours that were left out took time") }
+}
+
 // Returns the number of pages.
 fn check_pages(name: Str, columns: [Column], page_height: Int, named: [Duration] = []) -> Size {
   began = Clock.monotonic()
@@ -159,6 +174,7 @@ fn main() {
   check_proportional(100_000, 0xffff_ffff)
   check_even_shares(100_000, 0xffff_ffff)
   check_idle_limit(100_000)
+  check_hour_marks(100_000)
   pair = random_columns(2, 50_000)
   check_layout("100,000 random entries, limited", pair, 2 * min_height(pair), Spacing {
     idle_limit: 2,
