@@ -93,6 +93,12 @@ Distances go by exact positions, and exactly the spacing is far enough. Each of 
 by its own stretches and pieces, so a piece that continues from the page before counts as starting
 at the top.
 
+A page can have no hour mark at all. Ten back-to-back five-minute talks from 10:05, each 60 tall,
+make two pages of 300, and neither has a whole hour. A page's only hours can also be left out by the
+rule above. So label each page's first and last times too, which are `page.start` and `page.end`, or
+for `lay_out`, your first start and last end. The marks leave no room for those labels, so skip any
+mark that would collide with one.
+
 ## Limiting idle stretches
 A night between two days would take most of a tall page's spare room. Give the spacing an
 `idle_limit`, and that room goes to the rest instead.
