@@ -129,8 +129,13 @@ Any length will do. An idle stretch still gets `min_gap`, so with a limit of 0 a
 a night is 1 tall.
 
 The limit works on one page, and on each of several. It doesn't change `min_height`, the refusals or
-where pages break. When it's passed, the spare room is spent a second time, so a layout takes two or
-three times as long.
+where pages break.
+
+When the limit is passed, the spare room is spent a second time. At worst that too takes time that
+grows with the square of the entries, even if the first time was quick, so a limit can make a layout
+a thousand times slower or more. Two columns of 20,000 back-to-back entries that slowly drift apart,
+and one more after a night, take 0.01 s on a very tight page with no limit, and 9 s with a limit
+of 0. If both times are slow, they add up to twice the worst case without a limit.
 
 ## Several pages
 `lay_out_pages` takes the same columns, page height and spacing, and returns a list of pages. Here
