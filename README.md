@@ -78,9 +78,9 @@ pass one if the times come from outside.
 ## Labeling the hours
 Give `hour_marks` your labels' height as its `min_spacing`. With no spacing, it lists every hour.
 
-A label beside a squeezed lunch or night can be read as the wrong time, as when 12:00 is a unit above
-a talk that starts at 13:00. So call a stretch *long* if it's in `squeezed` and lasts an hour or
-more. An hour at which no entry starts is left out if either of these holds:
+A label beside a squeezed lunch or night can be read as the wrong time, as when 12:00 is a unit
+above a talk that starts at 13:00. So call a stretch *long* if it's in `squeezed` and lasts an hour
+or more. An hour at which no entry starts is left out if either of these holds:
 - It's above the end of a long stretch, by less than the spacing. It may be inside the stretch, at
   its start or before it.
 - It's strictly inside a long stretch, and below that stretch's start by less than the spacing.
@@ -204,8 +204,10 @@ entry or than `min_gap`. The `chain` is then one link: the first of the tallest 
 `min_gap` is greater still, the gap between the first two start or end times.
 
 On pages of 780, 10,000 random entries in four columns take about 0.02 s, and a million take 2 s.
-Thousands of columns are slower: 10,000 entries that are nested, each in its own column, take up to
-5 s.
+But an entry has a piece on each page that it crosses, so the pieces, and with them time and memory,
+can grow with the square of the entries. 3,000 nested entries, each 780 tall and in its own column,
+make 9 million pieces, and take about 3 s and 2.8 GB. Every page also lists every column, so the
+same entries one after another still take 0.9 GB, though none is cut.
 
 ## What's proved
 These hold for any input, whenever the call gives an answer or a refusal. That `lay_out`,
