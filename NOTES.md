@@ -45,7 +45,9 @@ Where there are several pages, 1 to 4, 6, 10, 12 and 13 hold on each.
 - There's no limit on the hour marks. With no `min_spacing`, every hour is listed, so one entry with
   a mistaken year can make millions.
 - The owner accepts that laying out a page can take quadratic time, that a needed height can be more
-  than the largest page, and that a pointer's position has to be rounded to a whole unit.
+  than the largest page, and that a pointer's position has to be rounded to a whole unit. So too
+  that a taller page can make an entry shorter, that one overnight entry leaves its night unlimited,
+  and that a few minutes past a named break can take a whole page.
 - The axis runs from the first start to the last end, with no margin, and isn't extended to a whole
   hour.
 - Between neighboring start and end times, time passes at a steady rate. `time_at` rounds up to a

@@ -88,3 +88,8 @@ Each of these keeps the rules in NOTES.md, but could hurt a user.
 5. **A few minutes past a named break can take a whole page.** One column: 9:00–17:00 (100),
    20:00–24:05 (40). With pages of 400 and a break at 24:00, the second page is just the last five
    minutes of the party, 400 tall. A break at each midnight will meet this, where one at 4:00 won't.
+
+## The owner's decisions, 2027-01-09
+Item 1 of each review led to the rule for long stretches in README.md. Items 3 and 5 of the first
+review, and item 2 of the second, are now warnings there. On the other five, the program stays as it
+is.
