@@ -136,8 +136,8 @@ fn mark_between(
   }
 }
 
-// If a label here could be read as the time at one end of a long stretch, returns a lower position,
-// and so could every label on the way to it. Otherwise returns none.
+// Returns none unless a label here could be read as the time at one end of a long stretch. If it
+// could, returns the position to jump to, since any label between here and there could too.
 fn misleading_until(long: [Stretch], position: Position, min_spacing: Length) -> Position? {
   proved require are_in_order(long)
   claim (result is not none) == any stretch in long { is_beside(position, stretch, min_spacing) }
@@ -222,6 +222,7 @@ spec fn is_beside(position: Position, stretch: Stretch, min_spacing: Int) -> Boo
   is_near_end or is_near_start
 }
 
+// Whether the only marks that could mislead are for hours at which an entry starts.
 spec fn do_not_mislead(
   marks: [HourMark],
   scale: Axis,
