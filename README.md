@@ -56,7 +56,7 @@ include any padding in them.
 | `layout.squeezed` | Each stretch that's idle in every column and has less than its proportional share, as `start`, `end`, `top` and `bottom`. |
 | `layout.hour_marks(min_spacing)` | Each whole hour's `time` and `position`. Pass your labels' height to leave out those that would [collide or mislead](#labeling-the-hours). |
 | `layout.position_of(time)` | A `Position`, or none off the axis. Read its `whole` or `to_float()`, or compare it with `<`. |
-| `layout.time_at(Position(y))` | The time there, rounded up to a microsecond, or none off the axis. |
+| `layout.time_at(Position(y))` | The time there, rounded up to a microsecond, or none off the axis. Round a pointer's `y` to a whole unit first. |
 
 `spacing` can be left out. `Spacing { min_gap: 4, column_gap: 8 }` keeps different start and end
 times at least 4 apart (1 by default), and columns 8 apart (0 by default). A column's `width` is 1
@@ -69,6 +69,9 @@ unless you give one. The spacing can also [limit idle stretches](#limiting-idle-
 
 Spare room goes to the stretch with the least room per minute, then to the next, and so on. If a
 proportional scale fits, and keeps any idle limit, that's the result, rounded to whole units.
+
+A taller page can make an entry shorter, because the room that it shared with its neighbors is
+divided differently. It still gets its measured height.
 
 100,000 random entries take about 0.2 s. At worst the time grows with the square of their number:
 5,000 that were arranged to be slow take 0.3 s, and 40,000 take 20 s. Without a `min_spacing`,
@@ -124,6 +127,9 @@ An idle stretch runs from one start or end time to the next, with no entry in an
 growing when it reaches the limit, whether it's a night or a coffee break, and even if a
 proportional scale would fit. If none would have passed the limit, the layout is the same as without
 it.
+
+One entry that runs overnight, such as an exhibition, leaves that night unlimited, because the night
+is then not idle. Split such an entry by day.
 
 Any length will do. An idle stretch still gets `min_gap`, so with a limit of 0 and the default gap,
 a night is 1 tall.
@@ -198,6 +204,9 @@ broken at entries' starts and ends, in the way that has:
 2. then the fewest pages;
 3. then the least height needed by the part's fullest page;
 4. then the latest end to the first page, then to the second, and so on.
+
+A few minutes past a named break can take a whole page, as when a party ends at five past midnight.
+So break at a quiet hour, such as 4:00.
 
 `BadEntry` comes first, as it does for `lay_out`. A page is only `TooShort` if it's shorter than an
 entry or than `min_gap`. The `chain` is then one link: the first of the tallest entries, or if
