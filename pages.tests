@@ -330,3 +330,54 @@ test "for the hour marks, a piece starts at the break that cut it" {
   expect page.edges() == [(0, 10), (11, 51)]
   expect page.layout.hour_marks(14).map(mark => mark.time) == [17h, 34h]
 }
+
+test "a few minutes past a named break can take a whole page" {
+  columns = [column([entry(9h, 17h, 100), entry(20h, 24h + 5m, 40)])]
+  at_midnight = lay_out_pages(columns, 400, named_breaks: [24h])
+  expect spans(at_midnight) == [(9h, 24h), (24h, 24h + 5m)]
+  expect at_midnight.map(page => page.edges()) == [[(0, 213), (293, 400)], [(0, 400)]]
+
+  at_four = lay_out_pages(columns, 400, named_breaks: [28h])
+  expect at_four.map(page => page.edges()) == [[(0, 212), (292, 400)]]
+}
+
+test "a page with no whole hour has no marks" {
+  short_talks = List.filled_by(10, at => entry(10h + 5m * (at + 1), 10h + 5m * (at + 2), 60))
+  pages = lay_out_pages([column(short_talks)], 300)
+  expect spans(pages) == [(10h + 5m, 10h + 30m), (10h + 30m, 10h + 55m)]
+  min_spacing = each(0, 14)
+  expect pages.all(page => page.layout.hour_marks(min_spacing).is_empty())
+}
+
+test "a cut, a gap, an idle limit and the hour marks work together" {
+  columns = [column([entry(9h, 10h, 30), entry(14h, 18h, 30)]), column([entry(15h, 16h, 30)])]
+  pages = lay_out_pages(columns, 205, Spacing { min_gap: 5, idle_limit: 2 }, [17h])
+  expect pages[0].edges() == [(0, 50), (55, 205), (105, 155)]
+  expect pages[0].layout.squeezed == [Stretch { start: 10h, end: 14h, top: 50, bottom: 55 }]
+
+  marked = pages.map(page => {
+    page.layout.hour_marks(14).map(mark => (mark.time / 1h, mark.position.whole))
+  })
+
+  expect marked == [[(9, 0), (14, 55), (15, 105), (16, 155), (17, 205)], [(17, 0), (18, 205)]]
+  expect locate(pages, 12h) is some(noon) and noon.page == 0 and noon.position.to_float() == 52.5
+  expect locate(pages, 17h) == Location { page: 1, position: Position(0) }
+}
+
+test "a page of 1 holds one stretch, so even an entry that needs no height is cut" {
+  columns = [column([entry(9h, 10h, 0), entry(11h, 12h, 0)]), column([entry(9h + 30m, 10h, 0)])]
+  pages = lay_out_pages(columns, 1)
+  expect spans(pages) == [(9h, 9h + 30m), (9h + 30m, 10h), (11h, 12h)]
+  expect pages.map(page => page.shown()) == [
+    [(id(0, 0), 9h, 9h + 30m, false, true)],
+    [(id(0, 0), 9h + 30m, 10h, true, false), (id(1, 0), 9h + 30m, 10h, false, false)],
+    [(id(0, 1), 11h, 12h, false, false)],
+  ]
+
+  expect pages.map(page => page.edges()) == [[(0, 1)], [(0, 1), (0, 1)], [(0, 1)]]
+  expect lay_out_pages(columns, 0) fails TooShort {
+    page_height: 0,
+    needed: 1,
+    chain: [Link { start: 9h, end: 9h + 30m, height: 1, entry: none }],
+  }
+}

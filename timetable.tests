@@ -503,3 +503,40 @@ test "the hours of a mistaken year are skipped at once" {
   expect hours_and_rows(lay_out(days, 300, limited(20)), 14)
     == [(9, 0), (10, 140), (17_756_529, 160), (17_756_530, 300)]
 }
+
+test "a page has no marks if its only hours are beside a long stretch" {
+  layout = lay_out([column([entry(11h + 30m, 12h, 40), entry(13h + 15m, 13h + 45m, 40)])], 81)
+  expect layout.hour_marks(14).is_empty()
+  expect hours_and_rows(layout, 0) == [(12, 40), (13, 40)]
+}
+
+test "a taller page can make an entry shorter" {
+  columns = [
+    column([entry(9h, 9h + 5m, 40), entry(9h + 5m, 10h + 5m, 60)]),
+    column([entry(10h, 10h + 5m, 20)]),
+    column([entry(10h, 11h + 30m, 60)]),
+  ]
+
+  expect lay_out(columns, 101).edges()[2] == (41, 100)
+  expect lay_out(columns, 151).edges()[2..] == [(80, 100), (80, 151)]
+}
+
+test "an overnight entry leaves its night unlimited, until it's split by day" {
+  whole = lay_out(two_days() + [column([entry(9h, 34h, 20)])], 300, limited(20))
+  expect whole.edges() == [(0, 30), (270, 300), (0, 300)] and whole.squeezed.is_empty()
+
+  by_day = column([entry(9h, 10h, 20), entry(33h, 34h, 20)])
+  split = lay_out(two_days() + [by_day], 300, limited(20))
+  expect split.edges() == [(0, 140), (160, 300), (0, 140), (160, 300)]
+  expect split.squeezed == [Stretch { start: 10h, end: 33h, top: 140, bottom: 160 }]
+}
+
+test "columns may have no width, or the greatest there is" {
+  narrowest = Column { entries: [entry(9h, 10h, 0)], width: 0 }
+  narrow = lay_out([narrowest, narrowest], 1, Spacing { column_gap: 3 })
+  expect narrow.rectangles.map(boxes => boxes[0].x) == [0, 3]
+
+  widest = Column { ..narrowest, width: 0xffff_ffff }
+  wide = lay_out([widest, widest, widest], 1, Spacing { column_gap: 0xffff_ffff })
+  expect wide.rectangles[2][0].x == 17_179_869_180
+}
