@@ -22,8 +22,8 @@ pub fn apply(
 ) -> List<Int> {
   proved require is_highest(highest, grid) and extent(highest) <= page_height
   proved require can_be_kept(grid, limit) and is_placing(unlimited, grid, page_height)
-  claim is_placing(result, grid, page_height) and keeps(result, grid, limit)
-  claim if keeps(unlimited, grid, limit) { result == unlimited }
+  claim is_placing(result, grid, page_height) and unspanned_are_within(result, grid, limit)
+  claim if unspanned_are_within(unlimited, grid, limit) { result == unlimited }
 
   is_idle = idle.find(grid)
   if not is_passed(unlimited, is_idle, limit) { return unlimited }
@@ -99,7 +99,12 @@ fn fits_at_scale(
 fn micros_of(grid: Grid, at: Size) -> Int { grid.times[at + 1].micros() - grid.times[at].micros() }
 
 // Whether any two times that have no entry between them, in any column, are within the limit.
-pub spec fn is_kept(placed: [Int], times: [Duration], columns: [Column], limit: Int) -> Bool {
+pub spec fn idle_time_is_within(
+  placed: [Int],
+  times: [Duration],
+  columns: [Column],
+  limit: Int,
+) -> Bool {
   placed.size == times.size and every j in 0..times.size {
     every i in 0..j {
       if idle.is_idle(times[i], times[j], columns) { placed[j] - placed[i] <= limit }

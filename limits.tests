@@ -3,8 +3,8 @@ import ./model
 import ./samples { Plan, SmallGap, SmallLimit, column, columns_of, entry }
 
 fn reached_in(columns: [Column], limit: Length, page_height: Length) -> List<Size> {
-  day = Grid(columns, 1)
-  reached(day, idle.find(day), limit, page_height).keys().sorted()
+  grid = Grid(columns, 1)
+  reached(grid, idle.find(grid), limit, page_height).keys().sorted()
 }
 
 test "as the page grows, the night reaches the limit, then lunch, and then the coffee break" {
@@ -37,10 +37,10 @@ test "holding the stretches that reach the limit gives the plain model's positio
 ) {
   set_time_limit(120s)
   columns = columns_of(plan)
-  day = Grid(columns, min_gap)
+  grid = Grid(columns, min_gap)
   limit = min_gap + above_gap
   page_height = model.shortest_page(columns, min_gap) + 2 * Int(spare)
-  wished = proportion.wishes(day, page_height, reached(day, idle.find(day), limit, page_height))
+  wished = proportion.wishes(grid, page_height, reached(grid, idle.find(grid), limit, page_height))
   exact = model.fairest_positions(columns, min_gap, page_height, limit)
   expect wished.size == exact.size
   for at, y in exact { expect (F64(wished[at]) - y).abs() <= 0.5001 }

@@ -27,10 +27,10 @@ test "within a tall entry, a stretch that needs more gets it, and the others sha
 }
 
 test "a held stretch keeps its height, and the others share the rest" {
-  days = Grid([column([entry(9h, 10h, 0), entry(11h, 12h, 0), entry(33h, 35h, 0)])], 1)
-  expect wishes(days, 120, Map.of_pairs([(3, 20)])) == [0, 20, 40, 60, 80, 120]
-  expect wishes(days, 120, Map.of_pairs([(1, 20), (3, 20)])) == [0, 20, 40, 60, 80, 120]
-  expect wishes(days, 440, Map.of_pairs([(1, 20), (3, 20)])) == [0, 100, 120, 220, 240, 440]
+  grid = Grid([column([entry(9h, 10h, 0), entry(11h, 12h, 0), entry(33h, 35h, 0)])], 1)
+  expect wishes(grid, 120, Map.of_pairs([(3, 20)])) == [0, 20, 40, 60, 80, 120]
+  expect wishes(grid, 120, Map.of_pairs([(1, 20), (3, 20)])) == [0, 20, 40, 60, 80, 120]
+  expect wishes(grid, 440, Map.of_pairs([(1, 20), (3, 20)])) == [0, 100, 120, 220, 240, 440]
 }
 
 test "rounding doesn't pile up at one end" {

@@ -46,7 +46,12 @@ pub spec fn would_fit(
 }
 
 // Whether a proportional scale would take no idle stretch past the limit.
-pub spec fn would_keep(times: [Duration], columns: [Column], page_height: Int, limit: Int) -> Bool {
+pub spec fn idle_shares_are_within(
+  times: [Duration],
+  columns: [Column],
+  page_height: Int,
+  limit: Int,
+) -> Bool {
   every j in 0..times.size {
     every i in 0..j {
       if is_idle(times[i], times[j], columns) {

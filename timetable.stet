@@ -80,38 +80,38 @@ pub fn lay_out(columns: [Column], page_height: Length, spacing: Spacing = Spacin
 
   // If no idle stretch would pass the limit, every time is where it would be without one.
   claim if succeeds {
-    day = Grid(columns, spacing.min_gap)
-    unlimited = place_times(day, positions.highest(day), page_height)
-    result.axis.times == day.times
-      and if keep_idle_limit(unlimited, day.times, columns, spacing) {
+    grid = Grid(columns, spacing.min_gap)
+    unlimited = place_times(grid, positions.highest(grid), page_height)
+    result.axis.times == grid.times
+      and if spacing.allows_idle_heights(unlimited, grid.times, columns) {
         result.axis.positions == unlimited
       }
   }
 
   entries.check_columns(columns)
-  times = Grid(columns, spacing.min_gap)
-  highest = positions.highest(times)
+  grid = Grid(columns, spacing.min_gap)
+  highest = positions.highest(grid)
   needed = extent(highest)
   if needed > page_height {
-    fail TooShort { page_height, needed, chain: chain.longest(times, highest) }
+    fail TooShort { page_height, needed, chain: chain.longest(grid, highest) }
   }
 
-  proof shares.fit_covers_needs(times, columns, page_height, spacing.min_gap)
-  var settled = place_times(times, highest, page_height)
+  proof shares.fit_covers_needs(grid, columns, page_height, spacing.min_gap)
+  var settled = place_times(grid, highest, page_height)
   if spacing.idle_limit is some(limit) {
     most = max(limit, spacing.min_gap)
-    proof limits.grid_matches_columns(times, columns, spacing.min_gap, most)
-    proof shares.rounding_keeps_limit(settled, times, columns, page_height, most)
-    proof limits.keeping_is_the_same(settled, times, columns, spacing.min_gap, most)
-    settled = limits.apply(times, highest, page_height, most, settled)
-    proof limits.keeping_is_the_same(settled, times, columns, spacing.min_gap, most)
+    proof limits.limit_can_be_kept(grid, columns, spacing.min_gap, most)
+    proof shares.rounding_keeps_limit(settled, grid, columns, page_height, most)
+    proof limits.grid_and_columns_agree(settled, grid, columns, spacing.min_gap, most)
+    settled = limits.apply(grid, highest, page_height, most, settled)
+    proof limits.grid_and_columns_agree(settled, grid, columns, spacing.min_gap, most)
   }
 
-  proof positions.needs_keep_order(times, settled)
-  proof positions.needs_keep_gaps(times, settled, spacing.min_gap)
-  scale = Axis(times.times, settled)
-  idle = squeezed.find(times, scale)
-  proof squeezed.unspanned_is_idle(idle, times, scale, columns, spacing.min_gap)
+  proof positions.needs_keep_order(grid, settled)
+  proof positions.needs_keep_gaps(grid, settled, spacing.min_gap)
+  scale = Axis(grid.times, settled)
+  idle = squeezed.find(grid, scale)
+  proof squeezed.unspanned_is_idle(idle, grid, scale, columns, spacing.min_gap)
   proof shares.none_is_squeezed(idle, columns, scale, page_height)
   Layout {
     rectangles: place_columns(columns, spacing.column_gap, scale),
@@ -170,22 +170,22 @@ fn Layout.tops(self) -> Set<Int> {
 }
 
 // Returns a position for each of the grid's times, on a scale that's as proportional as it can be.
-fn place_times(times: Grid, highest: [Int], page_height: Length) -> List<Int> {
-  proved require is_highest(highest, times) and extent(highest) <= page_height
-  claim result.size == times.times.size and meets(result, times.needs)
+fn place_times(grid: Grid, highest: [Int], page_height: Length) -> List<Int> {
+  proved require is_highest(highest, grid) and extent(highest) <= page_height
+  claim result.size == grid.times.size and meets(result, grid.needs)
   claim every position in result { 0 <= position <= page_height }
   claim if result.size > 1 { positions.fills(result, page_height) }
-  claim if result.size > 1 and shares.covers_needs(times, page_height) {
-    shares.are_proportional(result, times.times, page_height)
+  claim if result.size > 1 and shares.covers_needs(grid, page_height) {
+    shares.are_proportional(result, grid.times, page_height)
   }
 
-  if shares.place(times, page_height) is some(placed) {
+  if shares.place(grid, page_height) is some(placed) {
     // These don't have to be settled, since rounding never takes a share below a whole height.
-    proof shares.rounding_keeps_needs(placed, times, page_height)
+    proof shares.rounding_keeps_needs(placed, grid, page_height)
     return placed
   }
 
-  positions.settle(times, highest, page_height, proportion.wishes(times, page_height))
+  positions.settle(grid, highest, page_height, proportion.wishes(grid, page_height))
 }
 
 fn place_columns(columns: [Column], column_gap: Length, scale: Axis) -> List<List<Rectangle>> {
@@ -318,17 +318,18 @@ pub spec fn Layout.reports_squeezed(self, columns: [Column]) -> Bool {
 
 // Whether each idle stretch is within the limit, if there is one, or else has no spare room at all.
 pub spec fn Layout.keeps_idle_limit(self, columns: [Column], spacing: Spacing) -> Bool {
-  keep_idle_limit(@axis.positions, @axis.times, columns, spacing)
+  spacing.allows_idle_heights(@axis.positions, @axis.times, columns)
 }
 
-spec fn keep_idle_limit(
+// The same, for positions that aren't in a layout.
+spec fn Spacing.allows_idle_heights(
+  self,
   placed: [Int],
   times: [Duration],
   columns: [Column],
-  spacing: Spacing,
 ) -> Bool {
-  limit = spacing.idle_limit else return true
-  limits.is_kept(placed, times, columns, max(limit, spacing.min_gap))
+  limit = @idle_limit else return true
+  limits.idle_time_is_within(placed, times, columns, max(limit, @min_gap))
 }
 
 // Whether the scale is proportional, with nothing squeezed, unless that would leave too little
@@ -341,7 +342,12 @@ pub spec fn Layout.is_proportional_if_that_fits(
 ) -> Bool {
   not shares.would_fit(@axis.times, columns, page_height, spacing.min_gap)
     or (spacing.idle_limit is some(limit)
-      and not shares.would_keep(@axis.times, columns, page_height, max(limit, spacing.min_gap)))
+      and not shares.idle_shares_are_within(
+        @axis.times,
+        columns,
+        page_height,
+        max(limit, spacing.min_gap),
+      ))
     or (shares.are_proportional(@axis.positions, @axis.times, page_height) and @squeezed.size == 0)
 }
 

@@ -11,7 +11,7 @@ pub spec fn is_placing(placed: [Int], grid: Grid, page_height: Int) -> Bool {
 }
 
 // Whether each stretch that no entry spans is within the limit.
-pub spec fn keeps(placed: [Int], grid: Grid, limit: Int) -> Bool {
+pub spec fn unspanned_are_within(placed: [Int], grid: Grid, limit: Int) -> Bool {
   every at in 0..placed.size - 1 {
     is_spanned(at, grid.needs) or placed[at + 1] - placed[at] <= limit
   }
@@ -24,7 +24,7 @@ pub spec fn can_be_kept(grid: Grid, limit: Int) -> Bool {
   }) and (grid.times.size <= 1 or is_spanned(grid.times.size - 2, grid.needs))
 }
 
-pub proof fn grid_matches_columns(grid: Grid, columns: [Column], min_gap: Int, limit: Int) {
+pub proof fn limit_can_be_kept(grid: Grid, columns: [Column], min_gap: Int, limit: Int) {
   require lists_times(grid.times, columns) and has_needs_for(columns, grid)
   require every need in grid.needs { is_called_for(need, grid.times, columns, min_gap) }
   require min_gap <= limit
@@ -32,7 +32,7 @@ pub proof fn grid_matches_columns(grid: Grid, columns: [Column], min_gap: Int, l
 }
 
 // An entry starts or ends at each time, so only neighbors can have nothing between them.
-pub proof fn keeping_is_the_same(
+pub proof fn grid_and_columns_agree(
   placed: [Int],
   grid: Grid,
   columns: [Column],
@@ -42,7 +42,8 @@ pub proof fn keeping_is_the_same(
   require lists_times(grid.times, columns) and has_needs_for(columns, grid)
   require every need in grid.needs { is_called_for(need, grid.times, columns, min_gap) }
   require placed.size == grid.times.size
-  claim keeps(placed, grid, limit) == is_kept(placed, grid.times, columns, limit)
+  claim unspanned_are_within(placed, grid, limit)
+    == idle_time_is_within(placed, grid.times, columns, limit)
 
   idle.unspanned_is_idle(grid, columns, min_gap)
   prove every j in 0..grid.times.size {
@@ -75,5 +76,5 @@ proof fn trimming_keeps_needs(
   require marks_unspanned(is_idle, grid) and can_be_kept(grid, limit)
   require is_placing(placed, grid, page_height)
   require is_trimmed(trimmed, placed, is_idle, limit, is_idle.size)
-  claim is_placing(trimmed, grid, page_height) and keeps(trimmed, grid, limit)
+  claim is_placing(trimmed, grid, page_height) and unspanned_are_within(trimmed, grid, limit)
 }

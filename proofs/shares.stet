@@ -30,8 +30,8 @@ pub proof fn rounding_keeps_limit(
   limit: Length,
 ) {
   claim if are_proportional(placed, grid.times, page_height)
-      and would_keep(grid.times, columns, page_height, limit) {
-    limits.is_kept(placed, grid.times, columns, limit)
+      and idle_shares_are_within(grid.times, columns, page_height, limit) {
+    limits.idle_time_is_within(placed, grid.times, columns, limit)
   }
 }
 
