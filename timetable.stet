@@ -3,13 +3,13 @@
 
 pub module
 
-part pages, proofs/pages
+part pages, proofs/pages, proofs/timetable
 
 import ./axis { Axis }
 import ./breaks
 import ./chain
 import ./entries { is_well_formed }
-import ./grid { Grid, lists_times }
+import ./grid { Grid, Need, has_needs_for, is_called_for, is_rising, lists_times }
 import ./limits
 import ./marks
 import ./portions { Portion }
@@ -96,28 +96,18 @@ pub fn lay_out(columns: [Column], page_height: Length, spacing: Spacing = Spacin
     fail TooShort { page_height, needed, chain: chain.longest(grid, highest) }
   }
 
-  proof shares.fit_covers_needs(grid, columns, page_height, spacing.min_gap)
-  var settled = place_times(grid, highest, page_height)
-  if spacing.idle_limit is some(limit) {
-    most = max(limit, spacing.min_gap)
-    proof limits.limit_can_be_kept(grid, columns, spacing.min_gap, most)
-    proof shares.rounding_keeps_limit(settled, grid, columns, page_height, most)
-    proof limits.grid_and_columns_agree(settled, grid, columns, spacing.min_gap, most)
-    settled = limits.apply(grid, highest, page_height, most, settled)
-    proof limits.grid_and_columns_agree(settled, grid, columns, spacing.min_gap, most)
-  }
-
-  proof positions.needs_keep_order(grid, settled)
-  proof positions.needs_keep_gaps(grid, settled, spacing.min_gap)
-  scale = Axis(grid.times, settled)
-  idle = squeezed.find(grid, scale)
-  proof squeezed.unspanned_is_idle(idle, grid, scale, columns, spacing.min_gap)
-  proof shares.none_is_squeezed(idle, columns, scale, page_height)
-  Layout {
+  placed = place_times(grid, highest, page_height)
+  spec unlimited = placed
+  proof limits.limit_can_be_kept(grid, columns, spacing.min_gap)
+  scale = Axis(grid.times, limit_idle_time(placed, grid, highest, page_height, spacing))
+  layout = Layout {
     rectangles: place_columns(columns, spacing.column_gap, scale),
-    squeezed: idle,
+    squeezed: squeezed.find(grid, scale),
     axis: scale,
   }
+
+  proof layout_suits_columns(layout, unlimited, grid, columns, page_height, spacing)
+  layout
 }
 
 // Returns where a time is on the page, or none if it's before the first start or after the last
@@ -186,6 +176,26 @@ fn place_times(grid: Grid, highest: [Int], page_height: Length) -> List<Int> {
   }
 
   positions.settle(grid, highest, page_height, proportion.wishes(grid, page_height))
+}
+
+// Returns the positions that keep the idle limit, given those that the times would have without it.
+fn limit_idle_time(
+  take unlimited: List<Int>,
+  grid: Grid,
+  highest: [Int],
+  page_height: Length,
+  spacing: Spacing,
+) -> List<Int> {
+  proved require is_highest(highest, grid) and extent(highest) <= page_height
+  proved require limits.can_be_kept(grid, spacing.min_gap)
+  proved require limits.is_placing(unlimited, grid, page_height)
+  claim limits.is_placing(result, grid, page_height) and is_rising(result)
+  claim is_limited_from(result, unlimited, grid, spacing)
+
+  limit = spacing.idle_limit else return unlimited
+
+  // The gap is needed room and not spare room, so a smaller limit acts as the gap.
+  limits.apply(grid, highest, page_height, max(limit, spacing.min_gap), unlimited)
 }
 
 fn place_columns(columns: [Column], column_gap: Length, scale: Axis) -> List<List<Rectangle>> {

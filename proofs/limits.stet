@@ -24,11 +24,11 @@ pub spec fn can_be_kept(grid: Grid, limit: Int) -> Bool {
   }) and (grid.times.size <= 1 or is_spanned(grid.times.size - 2, grid.needs))
 }
 
-pub proof fn limit_can_be_kept(grid: Grid, columns: [Column], min_gap: Int, limit: Int) {
+// A limit as small as the gap can be kept, and so any greater one can too.
+pub proof fn limit_can_be_kept(grid: Grid, columns: [Column], min_gap: Int) {
   require lists_times(grid.times, columns) and has_needs_for(columns, grid)
   require every need in grid.needs { is_called_for(need, grid.times, columns, min_gap) }
-  require min_gap <= limit
-  claim can_be_kept(grid, limit)
+  claim can_be_kept(grid, min_gap)
 }
 
 // An entry starts or ends at each time, so only neighbors can have nothing between them.

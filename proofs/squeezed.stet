@@ -19,7 +19,7 @@ pub proof fn unspanned_is_idle(
 
 // Whether these are the stretches, of the first `count`, that no entry spans and that lack their
 // share.
-spec fn lists_unspanned(found: [Stretch], grid: Grid, scale: Axis, count: Int) -> Bool {
+pub spec fn lists_unspanned(found: [Stretch], grid: Grid, scale: Axis, count: Int) -> Bool {
   (count <= 0 or count < scale.times.size)
     and is_in_order(found)
     and (every stretch in found {
