@@ -1,3 +1,5 @@
+import ./entries { latest }
+
 fn morning() -> Axis { Axis([9h, 9h + 5m, 11h + 5m], [0, 60, 100]) }
 
 test "time passes steadily within each stretch" {
@@ -22,9 +24,8 @@ test "nothing is mapped beyond either end, or on an empty axis" {
 }
 
 test "microseconds stay apart in the longest stretch, however short or tall it is" {
-  limit = (1 << 60) * 1us
-  widest = Axis([-limit, limit], [0, each(1, 0xffff_ffff)])
-  time = each(-limit, 0s, limit - 1us)
+  widest = Axis([-latest, latest], [0, each(1, 0xffff_ffff)])
+  time = each(-latest, 0s, latest - 1us)
   above = widest.position_of(time) else panic("no position")
   below = widest.position_of(time + 1us) else panic("no position")
   expect above < below

@@ -4,6 +4,9 @@
 // The limit keeps sums of lengths exact, and leaves an F64 room for small fractions of a unit.
 pub type Length = Int where 0 <= it <= 0xffff_ffff
 
+// No time is later than this, or earlier than its negative.
+pub const latest: Duration = 1us * (1 << 60)
+
 // Times count from a midnight of the caller's choice, so half past nine is `9h + 30m`.
 pub data Entry { start: Duration, end: Duration, height: Length }
 

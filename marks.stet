@@ -3,7 +3,7 @@
 part proofs/marks
 
 import ./axis { Axis, Position, Stretch }
-import ./entries { Length }
+import ./entries { Length, latest }
 
 const micros_per_hour = 3_600_000_000
 
@@ -21,8 +21,8 @@ pub fn hour_marks(
   proved require scale.has_stretches(squeezed)
   claim are_hours(result, scale) and are_apart(result, min_spacing)
   claim do_not_mislead(result, scale, squeezed, tops, min_spacing)
-  claim has_boundary_hours(result, scale, squeezed, tops, min_spacing)
-    and has_other_hours(result, scale, squeezed, min_spacing)
+  claim account_for_boundary_hours(result, scale, squeezed, tops, min_spacing)
+    and account_for_every_hour(result, scale, squeezed, min_spacing)
 
   proof positions_keep_order(scale)
   proof stretches_keep_order(scale, squeezed)
@@ -76,7 +76,7 @@ fn boundary_marks(
   claim are_hours(result, scale) and are_apart(result, min_spacing)
   claim every mark in result { scale.times.has(mark.time) }
   claim do_not_mislead(result, scale, long, tops, min_spacing)
-  claim has_boundary_hours(result, scale, long, tops, min_spacing)
+  claim account_for_boundary_hours(result, scale, long, tops, min_spacing)
 
   var marks = List<HourMark>()
   for at, time in scale.times {
@@ -119,7 +119,7 @@ fn mark_between(
   proof positions_keep_order(scale)
   var mark = try next_mark(scale, previous, min_spacing)
   loop {
-    decreases (1 << 60) - mark.time.micros()
+    decreases latest.micros() - mark.time.micros()
     invariant is_on_the_hour(mark, scale) and is_between(mark, previous, none, min_spacing)
     invariant every hour: Duration {
       if could_be_marked(hour, scale, long, previous, following, min_spacing) { mark.time <= hour }
@@ -200,9 +200,9 @@ pub spec fn are_apart(marks: [HourMark], min_spacing: Int) -> Bool {
   }
 }
 
-// Whether a label for this time could be read as the time at one end of a long stretch, which is a
-// squeezed one of an hour or more. It could if it's less than the spacing above the stretch's end,
-// or is inside the stretch and less than that below its start.
+// Whether a label for this time could be read as the time at one end of a long stretch. It could if
+// it's less than the spacing above the stretch's end, or is inside the stretch and less than that
+// below its start.
 pub spec fn is_misleading(
   time: Duration,
   scale: Axis,
@@ -211,9 +211,12 @@ pub spec fn is_misleading(
 ) -> Bool {
   position = scale.position_of(time) else return false
   any stretch in squeezed {
-    stretch.end - stretch.start >= 1h and is_beside(position, stretch, min_spacing)
+    is_long(stretch) and is_beside(position, stretch, min_spacing)
   }
 }
+
+// Whether a squeezed stretch is long. The code has its own test, which is checked against this.
+spec fn is_long(stretch: Stretch) -> Bool { stretch.end - stretch.start >= 1h }
 
 spec fn is_beside(position: Position, stretch: Stretch, min_spacing: Int) -> Bool {
   (top, bottom) = (Position(stretch.top), Position(stretch.bottom))
@@ -238,7 +241,7 @@ spec fn do_not_mislead(
 
 // Whether each hour at which an entry starts or ends is marked, unless an earlier such hour's mark
 // is too close, or it would mislead and no entry starts then.
-pub spec fn has_boundary_hours(
+pub spec fn account_for_boundary_hours(
   marks: [HourMark],
   scale: Axis,
   squeezed: [Stretch],
@@ -246,21 +249,22 @@ pub spec fn has_boundary_hours(
   min_spacing: Int,
 ) -> Bool {
   every at, time in scale.times {
-    is_settled_by_boundary(time, marks, scale, min_spacing)
+    is_marked_or_crowded_out_by_boundary(time, marks, scale, min_spacing)
       or (is_misleading(time, scale, squeezed, min_spacing) and not tops.has(scale.positions[at]))
   }
 }
 
 // Whether each hour on the axis is marked, unless it would mislead, or a mark is too close that's
 // earlier, or is at a start or an end.
-pub spec fn has_other_hours(
+pub spec fn account_for_every_hour(
   marks: [HourMark],
   scale: Axis,
   squeezed: [Stretch],
   min_spacing: Int,
 ) -> Bool {
   every time: Duration {
-    is_settled(time, marks, scale, min_spacing) or is_misleading(time, scale, squeezed, min_spacing)
+    is_marked_or_crowded_out(time, marks, scale, min_spacing)
+      or is_misleading(time, scale, squeezed, min_spacing)
   }
 }
 
@@ -274,7 +278,7 @@ spec fn is_clear_of(above: HourMark, below: HourMark, min_spacing: Int) -> Bool 
   above.time < below.time and above.position.is_above_by(below.position, min_spacing)
 }
 
-spec fn is_settled_by_boundary(
+spec fn is_marked_or_crowded_out_by_boundary(
   time: Duration,
   marks: [HourMark],
   scale: Axis,
@@ -285,7 +289,12 @@ spec fn is_settled_by_boundary(
   }
 }
 
-spec fn is_settled(time: Duration, marks: [HourMark], scale: Axis, min_spacing: Int) -> Bool {
+spec fn is_marked_or_crowded_out(
+  time: Duration,
+  marks: [HourMark],
+  scale: Axis,
+  min_spacing: Int,
+) -> Bool {
   not is_hour(time) or scale.position_of(time) is none or any mark in marks {
     stands_for(mark, time, scale, min_spacing) and (mark.time <= time or scale.times.has(mark.time))
   }

@@ -20,13 +20,11 @@ test "a squeezed night doesn't crowd out the hour at which the day begins" {
 }
 
 test "the work depends on the marks that fit, and not on the hours" {
-  limit = (1 << 60) * 1us
-  expect hour_marks(Axis([-limit, limit], [0, 1000]), [], Set(), 100).size == 10
+  expect hour_marks(Axis([-latest, latest], [0, 1000]), [], Set(), 100).size == 10
 }
 
 test "the hours at either end of a long stretch are jumped over too" {
-  limit = (1 << 60) * 1us
-  scale = Axis([-limit, limit], [0, 1050])
+  scale = Axis([-latest, latest], [0, 1050])
   expect hour_marks(scale, [scale.stretch(0)], Set(), 100).map(mark => mark.position.whole)
     == [100, 200, 300, 400, 500, 600, 700, 800, 900]
 }

@@ -1,10 +1,7 @@
 // Cuts a timetable at its breaks.
 
-import ./entries { Column, Entry }
+import ./entries { Column, Entry, latest }
 import ./grid { is_rising }
-
-// No time is later than this, or earlier than its negative.
-const latest: Duration = 1us * (1 << 60)
 
 // What lies between two neighboring breaks.
 pub data Portion {

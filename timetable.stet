@@ -137,8 +137,8 @@ pub fn Layout.hour_marks(self, min_spacing: Length = 0) -> List<HourMark> {
     @has_start_at(mark.time) or not marks.is_misleading(mark.time, @axis, @squeezed, min_spacing)
   }
 
-  claim marks.has_boundary_hours(result, @axis, @squeezed, @tops(), min_spacing)
-  claim marks.has_other_hours(result, @axis, @squeezed, min_spacing)
+  claim marks.account_for_boundary_hours(result, @axis, @squeezed, @tops(), min_spacing)
+  claim marks.account_for_every_hour(result, @axis, @squeezed, min_spacing)
 
   marks.hour_marks(@axis, @squeezed, @tops(), min_spacing)
 }

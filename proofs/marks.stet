@@ -7,15 +7,15 @@ spec fn is_done_so_far(marks: [HourMark], scale: Axis, long: [Stretch], min_spac
   last = marks.last() else return true
   every time: Duration {
     time > last.time
-      or is_settled(time, marks, scale, min_spacing)
+      or is_marked_or_crowded_out(time, marks, scale, min_spacing)
       or is_misleading(time, scale, long, min_spacing)
   }
 }
 
-// Each mark is later than the one before it, and a Duration is within 2^60 microseconds of 0.
+// Each mark is later than the one before it, so this falls with every one that's added.
 spec fn time_left(marks: [HourMark]) -> Int {
-  last = marks.last() else return 1 << 62
-  (1 << 60) - last.time.micros()
+  last = marks.last() else return 2 * latest.micros() + 1
+  latest.micros() - last.time.micros()
 }
 
 // Whether this is an hour on the axis that has room below the previous mark.
@@ -60,13 +60,13 @@ spec fn are_in_order(stretches: [Stretch]) -> Bool {
 
 spec fn are_long_stretches(long: [Stretch], scale: Axis) -> Bool {
   are_in_order(long) and every stretch in long {
-    stretch.end - stretch.start >= 1h and scale.has_point(stretch.end, stretch.bottom)
+    is_long(stretch) and scale.has_point(stretch.end, stretch.bottom)
   }
 }
 
 spec fn are_the_long_ones(long: [Stretch], squeezed: [Stretch]) -> Bool {
   (every stretch in long { squeezed.has(stretch) })
-    and every stretch in squeezed { stretch.end - stretch.start < 1h or long.has(stretch) }
+    and every stretch in squeezed { not is_long(stretch) or long.has(stretch) }
 }
 
 proof fn short_ones_do_not_matter(
