@@ -9,9 +9,21 @@ const micros_per_hour = 3_600_000_000
 
 pub data HourMark { time: Duration, position: Position }
 
-// Where there isn't room for every hour, those at which an entry starts or ends are placed first.
-// An hour that could be read as the time at one end of a lunch or a night is left out, unless an
-// entry starts then. `tops` has the position of each start.
+// Everything that the choice of marks goes by.
+type Search {
+  scale: read Axis,
+  // The claims speak of all the squeezed stretches, but the code only looks at the long ones.
+  squeezed: [Stretch],
+  long: List<Stretch>,
+  // The position of each entry's start.
+  tops: read Set<Int>,
+  min_spacing: Length,
+}
+  claim are_long_stretches(@long, @scale) and are_the_long_ones(@long, @squeezed)
+
+// Where there isn't room for every hour, the boundary hours are placed first, which are those at
+// which an entry starts or ends. An hour that could be read as the time at one end of a lunch or a
+// night is left out, unless an entry starts then. `tops` has the position of each start.
 pub fn hour_marks(
   scale: Axis,
   squeezed: [Stretch],
@@ -27,165 +39,142 @@ pub fn hour_marks(
   proof positions_keep_order(scale)
   proof stretches_keep_order(scale, squeezed)
   long = squeezed.filter(stretch => stretch.end - stretch.start >= 1h)
-  prove are_the_long_ones(long, squeezed)
+  search = Search { scale, squeezed, long, tops, min_spacing }
+  boundary_marks = search.boundary_marks()
   var marks = List<HourMark>()
-  anchors = boundary_marks(scale, long, tops, min_spacing)
-  for at, anchor in anchors {
-    invariant are_hours(marks, scale) and are_apart(marks, min_spacing)
-    invariant do_not_mislead(marks, scale, long, tops, min_spacing)
-    invariant if at == 0 { marks.size == 0 } else { marks.last() == anchors[at - 1] }
-    invariant is_done_so_far(marks, scale, long, min_spacing)
+  for at, boundary_mark in boundary_marks {
+    invariant search.is_right_so_far(marks)
+    invariant if at == 0 { marks.size == 0 } else { marks.last() == boundary_marks[at - 1] }
 
-    while mark_between(scale, long, marks.last(), anchor, min_spacing) is some(mark) {
+    while search.mark_between(marks.last(), boundary_mark) is some(mark) {
       decreases time_left(marks)
-      invariant are_hours(marks, scale) and are_apart(marks, min_spacing)
-      invariant do_not_mislead(marks, scale, long, tops, min_spacing)
-      invariant every i in 0..at { marks.has(anchors[i]) }
-      invariant is_done_so_far(marks, scale, long, min_spacing)
+      invariant search.is_right_so_far(marks)
+      invariant every i in 0..at { marks.has(boundary_marks[i]) }
 
-      // This is why the anchor can be added without a test.
-      invariant every each in marks { is_clear_of(each, anchor, min_spacing) }
+      // This is why the boundary's mark can be added without a test.
+      invariant every each in marks { is_clear_of(each, boundary_mark, min_spacing) }
 
       marks.push(mark)
     }
 
-    marks.push(anchor)
+    marks.push(boundary_mark)
   }
 
-  while mark_between(scale, long, marks.last(), none, min_spacing) is some(mark) {
+  while search.mark_between(marks.last(), none) is some(mark) {
     decreases time_left(marks)
-    invariant are_hours(marks, scale) and are_apart(marks, min_spacing)
-    invariant do_not_mislead(marks, scale, long, tops, min_spacing)
-    invariant every anchor in anchors { marks.has(anchor) }
-    invariant is_done_so_far(marks, scale, long, min_spacing)
+    invariant search.is_right_so_far(marks)
+    invariant every boundary_mark in boundary_marks { marks.has(boundary_mark) }
 
     marks.push(mark)
   }
 
-  proof short_ones_do_not_matter(long, squeezed, scale, min_spacing)
   marks
 }
 
-fn boundary_marks(
-  scale: Axis,
-  long: [Stretch],
-  tops: Set<Int>,
-  min_spacing: Length,
-) -> List<HourMark> {
-  proved require are_long_stretches(long, scale)
-  claim are_hours(result, scale) and are_apart(result, min_spacing)
-  claim every mark in result { scale.times.has(mark.time) }
-  claim do_not_mislead(result, scale, long, tops, min_spacing)
-  claim account_for_boundary_hours(result, scale, long, tops, min_spacing)
+fn Search.boundary_marks(self) -> List<HourMark> {
+  claim are_hours(result, @scale) and are_apart(result, @min_spacing)
+  claim every mark in result { @scale.times.has(mark.time) }
+  claim do_not_mislead(result, @scale, @squeezed, @tops, @min_spacing)
+  claim account_for_boundary_hours(result, @scale, @squeezed, @tops, @min_spacing)
 
   var marks = List<HourMark>()
-  for at, time in scale.times {
-    invariant every each in marks { at > 0 and each.time <= scale.times[at - 1] }
+  for at, time in @scale.times {
+    invariant every each in marks { at > 0 and each.time <= @scale.times[at - 1] }
 
     if time.micros() % micros_per_hour != 0 { continue }
-    mark = HourMark { time, position: Position(scale.positions[at]) }
-    if marks.last() is some(previous) and not has_room(previous, mark, min_spacing) { continue }
-    if misleading_until(long, mark.position, min_spacing) is none or tops.has(mark.position.whole) {
-      marks.push(mark)
-    }
+    mark = HourMark { time, position: Position(@scale.positions[at]) }
+    if marks.last() is some(previous) and not @has_room(previous, mark) { continue }
+    if @misleading_until(mark.position) is none or @has_start_at(at) { marks.push(mark) }
   }
 
   marks
 }
+
+// Whether an entry starts at `scale.times[at]`. No two of those times share a position, so that's
+// the same as whether an entry's top is there. It wouldn't be for an hour between them, which can
+// have the same whole position as a start. This is `inline` so that the lookup is too.
+inline fn Search.has_start_at(self, at: Size) -> Bool { @tops.has(@scale.positions[at]) }
 
 // Returns the first hour that has room between two marks, and wouldn't mislead. It jumps over the
 // ones that would, and looks no further than the following mark, so that each long stretch is only
 // passed once.
-fn mark_between(
-  scale: Axis,
-  long: [Stretch],
-  previous: HourMark?,
-  following: HourMark?,
-  min_spacing: Length,
-) -> HourMark? {
-  proved require are_long_stretches(long, scale)
+fn Search.mark_between(self, previous: HourMark?, following: HourMark?) -> HourMark? {
   claim if result is some(mark) {
-    is_on_the_hour(mark, scale)
-      and is_between(mark, previous, following, min_spacing)
-      and not is_misleading(mark.time, scale, long, min_spacing)
+    is_on_the_hour(mark, @scale)
+      and is_between(mark, previous, following, @min_spacing)
+      and not is_misleading(mark.time, @scale, @squeezed, @min_spacing)
   }
 
   claim every hour: Duration {
-    if could_be_marked(hour, scale, long, previous, following, min_spacing) {
-      result is some(mark) and mark.time <= hour
-    }
+    if @could_mark(hour, previous, following) { result is some(mark) and mark.time <= hour }
   }
 
-  proof positions_keep_order(scale)
-  var mark = try next_mark(scale, previous, min_spacing)
+  proof positions_keep_order(@scale)
+  var mark = try @next_mark(previous)
   loop {
     decreases latest.micros() - mark.time.micros()
-    invariant is_on_the_hour(mark, scale) and is_between(mark, previous, none, min_spacing)
+    invariant is_on_the_hour(mark, @scale) and is_between(mark, previous, none, @min_spacing)
     invariant every hour: Duration {
-      if could_be_marked(hour, scale, long, previous, following, min_spacing) { mark.time <= hour }
+      if @could_mark(hour, previous, following) { mark.time <= hour }
     }
 
-    if following is some(anchor)
-        and not (mark.time < anchor.time and has_room(mark, anchor, min_spacing)) {
+    if following is some(below) and not (mark.time < below.time and @has_room(mark, below)) {
       return none
     }
 
-    limit = misleading_until(long, mark.position, min_spacing) else return mark
-    proof rounds_up_for_every_time(scale, limit)
-    mark = try first_hour_from(scale, (try scale.time_at(limit)).micros())
+    limit = @misleading_until(mark.position) else return mark
+    proof rounds_up_for_every_time(@scale, limit)
+    mark = try first_hour_from(@scale, (try @scale.time_at(limit)).micros())
   }
 }
 
 // Returns none unless a label here could be read as the time at one end of a long stretch. If it
 // could, returns the position to jump to, since any label between here and there could too.
-fn misleading_until(long: [Stretch], position: Position, min_spacing: Length) -> Position? {
-  proved require are_in_order(long)
-  claim (result is not none) == any stretch in long { is_beside(position, stretch, min_spacing) }
+fn Search.misleading_until(self, position: Position) -> Position? {
+  claim (result is not none) == any stretch in @long { is_beside(position, stretch, @min_spacing) }
   claim if result is some(limit) {
-    position < limit and any stretch in long {
+    position < limit and any stretch in @long {
       limit <= Position(stretch.bottom) and every other: Position {
-        if position <= other < limit { is_beside(other, stretch, min_spacing) }
+        if position <= other < limit { is_beside(other, stretch, @min_spacing) }
       }
     }
   }
 
   // Only the first stretch that ends below here matters, since the rest end further down.
-  stretch = try long.get(long.partition_point(each => each.bottom <= position.whole))
+  stretch = try @long.get(@long.partition_point(each => each.bottom <= position.whole))
   (top, bottom) = (Position(stretch.top), Position(stretch.bottom))
-  if position > Position(stretch.bottom - min_spacing) { return bottom }
-  if top < position < top.lowered_by(min_spacing) { top.lowered_by(min_spacing) } else { none }
+  if position > Position(stretch.bottom - @min_spacing) { return bottom }
+  if top < position < top.lowered_by(@min_spacing) { top.lowered_by(@min_spacing) } else { none }
 }
 
 // Returns the first hour that's far enough below the previous mark. It jumps there, so the hours
 // that are left out cost nothing.
-fn next_mark(scale: Axis, previous: HourMark?, min_spacing: Length) -> HourMark? {
-  claim if result is some(next) { is_on_the_hour(next, scale) }
-  claim if result is some(next) and previous is some(mark) { is_clear_of(mark, next, min_spacing) }
+fn Search.next_mark(self, previous: HourMark?) -> HourMark? {
+  claim if result is some(next) { is_on_the_hour(next, @scale) }
+  claim if result is some(next) and previous is some(mark) { is_clear_of(mark, next, @min_spacing) }
   claim every hour: Duration {
-    if could_follow(previous, hour, scale, min_spacing) {
-      result is some(next) and next.time <= hour
-    }
+    if @could_follow(previous, hour) { result is some(next) and next.time <= hour }
   }
 
   earliest = if previous is some(mark) {
-    limit = mark.position.lowered_by(min_spacing)
-    proof rounds_up_for_every_time(scale, limit)
-    clear = try scale.time_at(limit)
+    limit = mark.position.lowered_by(@min_spacing)
+    proof rounds_up_for_every_time(@scale, limit)
+    clear = try @scale.time_at(limit)
     max(clear.micros(), mark.time.micros() + 1)
   } else {
-    (try scale.times.first()).micros()
+    (try @scale.times.first()).micros()
   }
 
-  first_hour_from(scale, earliest)
+  first_hour_from(@scale, earliest)
+}
+
+fn Search.has_room(self, above: HourMark, below: HourMark) -> Bool {
+  below.position >= above.position.lowered_by(@min_spacing)
 }
 
 fn first_hour_from(scale: Axis, micros: Int) -> HourMark? {
   time = try Duration.checked_from_micros(micros.ceil_div(micros_per_hour) * micros_per_hour)
   HourMark { time, position: try scale.position_of(time) }
-}
-
-fn has_room(above: HourMark, below: HourMark, min_spacing: Length) -> Bool {
-  below.position >= above.position.lowered_by(min_spacing)
 }
 
 // Whether each mark is for a whole hour, and is at that hour's position.

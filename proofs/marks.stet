@@ -2,14 +2,17 @@
 
 part of marks
 
-// Whether every hour down to the last mark has been dealt with.
-spec fn is_done_so_far(marks: [HourMark], scale: Axis, long: [Stretch], min_spacing: Int) -> Bool {
+// Whether the marks keep the rules, and every hour down to the last of them is accounted for.
+spec fn Search.is_right_so_far(self, marks: [HourMark]) -> Bool {
   last = marks.last() else return true
-  every time: Duration {
-    time > last.time
-      or is_marked_or_crowded_out(time, marks, scale, min_spacing)
-      or is_misleading(time, scale, long, min_spacing)
-  }
+  are_hours(marks, @scale)
+    and are_apart(marks, @min_spacing)
+    and do_not_mislead(marks, @scale, @squeezed, @tops, @min_spacing)
+    and every time: Duration {
+      time > last.time
+        or is_marked_or_crowded_out(time, marks, @scale, @min_spacing)
+        or is_misleading(time, @scale, @squeezed, @min_spacing)
+    }
 }
 
 // Each mark is later than the one before it, so this falls with every one that's added.
@@ -19,27 +22,20 @@ spec fn time_left(marks: [HourMark]) -> Int {
 }
 
 // Whether this is an hour on the axis that has room below the previous mark.
-spec fn could_follow(previous: HourMark?, time: Duration, scale: Axis, min_spacing: Int) -> Bool {
-  position = scale.position_of(time) else return false
+spec fn Search.could_follow(self, previous: HourMark?, time: Duration) -> Bool {
+  position = @scale.position_of(time) else return false
   mark = previous else return is_hour(time)
   is_hour(time)
-    and is_on_the_hour(mark, scale)
-    and is_clear_of(mark, HourMark { time, position }, min_spacing)
+    and is_on_the_hour(mark, @scale)
+    and is_clear_of(mark, HourMark { time, position }, @min_spacing)
 }
 
 // Whether this is an hour on the axis that has room between two marks, and wouldn't mislead.
-spec fn could_be_marked(
-  time: Duration,
-  scale: Axis,
-  long: [Stretch],
-  previous: HourMark?,
-  following: HourMark?,
-  min_spacing: Int,
-) -> Bool {
-  position = scale.position_of(time) else return false
-  could_follow(previous, time, scale, min_spacing)
-    and is_between(HourMark { time, position }, none, following, min_spacing)
-    and not is_misleading(time, scale, long, min_spacing)
+spec fn Search.could_mark(self, time: Duration, previous: HourMark?, following: HourMark?) -> Bool {
+  position = @scale.position_of(time) else return false
+  @could_follow(previous, time)
+    and is_between(HourMark { time, position }, none, following, @min_spacing)
+    and not is_misleading(time, @scale, @squeezed, @min_spacing)
 }
 
 spec fn is_between(
@@ -67,19 +63,6 @@ spec fn are_long_stretches(long: [Stretch], scale: Axis) -> Bool {
 spec fn are_the_long_ones(long: [Stretch], squeezed: [Stretch]) -> Bool {
   (every stretch in long { squeezed.has(stretch) })
     and every stretch in squeezed { not is_long(stretch) or long.has(stretch) }
-}
-
-proof fn short_ones_do_not_matter(
-  long: [Stretch],
-  squeezed: [Stretch],
-  scale: Axis,
-  min_spacing: Int,
-) {
-  require are_the_long_ones(long, squeezed)
-  claim every time: Duration {
-    is_misleading(time, scale, long, min_spacing)
-      == is_misleading(time, scale, squeezed, min_spacing)
-  }
 }
 
 proof fn stretches_keep_order(scale: Axis, stretches: [Stretch]) {
