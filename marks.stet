@@ -31,6 +31,8 @@ pub fn hour_marks(
   min_spacing: Length,
 ) -> List<HourMark> {
   proved require scale.has_stretches(squeezed)
+  claim never panics
+  claim terminates
   claim are_hours(result, scale) and are_apart(result, min_spacing)
   claim do_not_mislead(result, scale, squeezed, tops, min_spacing)
   claim account_for_boundary_hours(result, scale, squeezed, tops, min_spacing)
@@ -72,6 +74,7 @@ pub fn hour_marks(
 }
 
 fn Search.boundary_marks(self) -> List<HourMark> {
+  claim never panics
   claim are_hours(result, @scale) and are_apart(result, @min_spacing)
   claim every mark in result { @scale.times.has(mark.time) }
   claim do_not_mislead(result, @scale, @squeezed, @tops, @min_spacing)
@@ -99,6 +102,8 @@ inline fn Search.has_start_at(self, at: Size) -> Bool { @tops.has(@scale.positio
 // ones that would, and looks no further than the following mark, so that each long stretch is only
 // passed once.
 fn Search.mark_between(self, previous: HourMark?, following: HourMark?) -> HourMark? {
+  proved require if previous is some(above) { is_on_the_hour(above, @scale) }
+  claim never panics
   claim if result is some(mark) {
     is_on_the_hour(mark, @scale)
       and is_between(mark, previous, following, @min_spacing)
@@ -230,7 +235,7 @@ spec fn do_not_mislead(
 
 // Whether each hour at which an entry starts or ends is marked, unless an earlier such hour's mark
 // is too close, or it would mislead and no entry starts then.
-pub spec fn account_for_boundary_hours(
+spec fn account_for_boundary_hours(
   marks: [HourMark],
   scale: Axis,
   squeezed: [Stretch],
@@ -267,7 +272,9 @@ spec fn is_clear_of(above: HourMark, below: HourMark, min_spacing: Int) -> Bool 
   above.time < below.time and above.position.is_above_by(below.position, min_spacing)
 }
 
-spec fn is_marked_or_crowded_out_by_boundary(
+// Whether an hour has its own mark, or is too close to an earlier boundary hour's. This holds of
+// any time that isn't a whole hour.
+pub spec fn is_marked_or_crowded_out_by_boundary(
   time: Duration,
   marks: [HourMark],
   scale: Axis,
@@ -278,6 +285,8 @@ spec fn is_marked_or_crowded_out_by_boundary(
   }
 }
 
+// Whether an hour has its own mark, or is too close to one that has priority. This holds of any
+// time that isn't a whole hour on the axis.
 spec fn is_marked_or_crowded_out(
   time: Duration,
   marks: [HourMark],

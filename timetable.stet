@@ -137,8 +137,14 @@ pub fn Layout.hour_marks(self, min_spacing: Length = 0) -> List<HourMark> {
     @has_start_at(mark.time) or not marks.is_misleading(mark.time, @axis, @squeezed, min_spacing)
   }
 
-  claim marks.account_for_boundary_hours(result, @axis, @squeezed, @tops(), min_spacing)
   claim marks.account_for_every_hour(result, @axis, @squeezed, min_spacing)
+
+  // An hour at which an entry starts or ends only gives way to an earlier such hour, or to the rule
+  // for long stretches if no entry starts then.
+  claim every time in @axis.times {
+    marks.is_marked_or_crowded_out_by_boundary(time, result, @axis, min_spacing)
+      or (marks.is_misleading(time, @axis, @squeezed, min_spacing) and not @has_start_at(time))
+  }
 
   marks.hour_marks(@axis, @squeezed, @tops(), min_spacing)
 }
@@ -150,6 +156,9 @@ fn Layout.tops(self) -> Set<Int> {
       any box in boxes { box.y == y }
     }
   }
+
+  // This is why the hour marks can ask about a position, where their rule asks about a time.
+  claim every at, time in @axis.times { result.has(@axis.positions[at]) == @has_start_at(time) }
 
   var tops = Set<Int>()
   for boxes in @rectangles {
