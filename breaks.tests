@@ -2,11 +2,7 @@ import random
 import ./entries { Column }
 import ./model
 import ./portions
-import ./samples { column, entry, short_day }
-
-fn talks(count: Size, height: Int) -> Column {
-  column(List.filled_by(count, at => entry(9h + 1h * at, 10h + 1h * at, height)))
-}
+import ./samples { column, entry, short_day, talks }
 
 fn breaks_for(columns: [Column], page_height: Int) -> List<Duration> {
   choose(Grid(columns, 1), page_height)

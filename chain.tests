@@ -1,11 +1,9 @@
-import ./samples { column, entry }
+import ./samples { column, entry, id }
 
 fn chain_for(columns: [Column], min_gap: Int) -> List<Link> {
   grid = Grid(columns, min_gap)
   longest(grid, positions.highest(grid))
 }
-
-fn id(column: Size, index: Size) -> EntryId { EntryId { column, index } }
 
 test "a chain crosses columns and idle time, and leaves out what has room to spare" {
   left = column([entry(9h, 10h, 40), entry(10h, 11h, 10), entry(12h, 13h, 20)])

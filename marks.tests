@@ -1,12 +1,9 @@
 import ./model { collide }
-
-fn hours_and_rows(scale: Axis, min_spacing: Length) -> List<(Int, Int)> {
-  hour_marks(scale, [], Set(), min_spacing).map(mark => (mark.time / 1h, mark.position.whole))
-}
+import ./readings { hours_and_rows }
 
 test "every whole hour on the axis is marked, before midnight too" {
   scale = Axis([-90m, 0s, 2h], [0, 90, 100])
-  expect hours_and_rows(scale, 0) == [(-1, 30), (0, 90), (1, 95), (2, 100)]
+  expect hours_and_rows(hour_marks(scale, [], Set(), 0)) == [(-1, 30), (0, 90), (1, 95), (2, 100)]
 }
 
 test "an axis may have no whole hour" {
@@ -16,7 +13,8 @@ test "an axis may have no whole hour" {
 
 test "a squeezed night doesn't crowd out the hour at which the day begins" {
   scale = Axis([16h, 17h, 33h, 34h], [0, 50, 82, 132])
-  expect hours_and_rows(scale, 10) == [(16, 0), (17, 50), (22, 60), (27, 70), (33, 82), (34, 132)]
+  expect hours_and_rows(hour_marks(scale, [], Set(), 10))
+    == [(16, 0), (17, 50), (22, 60), (27, 70), (33, 82), (34, 132)]
 }
 
 test "the work depends on the marks that fit, and not on the hours" {

@@ -1,12 +1,7 @@
 import random
 import ./model
-import ./samples { Plan, column, columns_of, entry, short_day }
-
-fn talks(count: Size, height: Int) -> Column {
-  column(List.filled_by(count, at => entry(9h + 1h * at, 10h + 1h * at, height)))
-}
-
-fn id(column: Size, index: Size) -> EntryId { EntryId { column, index } }
+import ./readings { hours_and_rows }
+import ./samples { Plan, column, columns_of, entry, extreme_columns, id, short_day, talks }
 
 fn spans(pages: [Page]) -> List<(Duration, Duration)> { pages.map(page => (page.start, page.end)) }
 
@@ -229,20 +224,13 @@ test "nothing is lost or shown twice" (seed: u32) {
   for job in jobs(seed) { expect_nothing_lost(job.pages(), job.columns) }
 }
 
-// Here the lengths and times are as extreme as their types allow.
 test "any page that holds the tallest entry and the gap will do" (
   tracks: List<List<(Duration, u32)>>,
   min_gap: Gap,
   page_height: Length,
   named: List<Duration>,
 ) {
-  columns = tracks.map(track => {
-    var points = track.sorted()
-    points.dedup_by(point => point.0)
-    pairs = List.filled_by(points.size / 2, at => (points[2 * at], points[2 * at + 1]))
-    column(pairs.map(((from, to)) => entry(from.0, to.0, from.1)))
-  })
-
+  columns = extreme_columns(tracks)
   tallest = columns.flat_map(track => track.entries.map(talk => talk.height)).max() else 0
   pages =
     lay_out_pages(columns, max(page_height, max(tallest, min_gap)), Spacing { min_gap }, named)
@@ -317,10 +305,7 @@ test "later times are found further on, and each comes back from where it's foun
 
 test "each page's hour marks go by its own long stretches" {
   pages = lay_out_pages([column([11h, 13h, 33h].map(start => entry(start, start + 1h, 40)))], 81)
-  marked = pages.map(page => {
-    page.layout.hour_marks(14).map(mark => (mark.time / 1h, mark.position.whole))
-  })
-
+  marked = pages.map(page => hours_and_rows(page.layout.hour_marks(14)))
   expect marked == [[(11, 0), (13, 41), (14, 81)], [(33, 0), (34, 81)]]
 }
 
@@ -355,10 +340,7 @@ test "a cut, a gap, an idle limit and the hour marks work together" {
   expect pages[0].edges() == [(0, 50), (55, 205), (105, 155)]
   expect pages[0].layout.squeezed == [Stretch { start: 10h, end: 14h, top: 50, bottom: 55 }]
 
-  marked = pages.map(page => {
-    page.layout.hour_marks(14).map(mark => (mark.time / 1h, mark.position.whole))
-  })
-
+  marked = pages.map(page => hours_and_rows(page.layout.hour_marks(14)))
   expect marked == [[(9, 0), (14, 55), (15, 105), (16, 155), (17, 205)], [(17, 0), (18, 205)]]
   expect locate(pages, 12h) is some(noon) and noon.page == 0 and noon.position.to_float() == 52.5
   expect locate(pages, 17h) == Location { page: 1, position: Position(0) }

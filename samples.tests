@@ -1,10 +1,22 @@
 // Timetables for tests.
 import random
-import ./entries { Column, Entry }
+import ./entries { Column, Entry, EntryId, Length }
+import ./timetable { Spacing }
 
 pub fn entry(start: Duration, end: Duration, height: Int) -> Entry { Entry { start, end, height } }
 
 pub fn column(entries: [Entry]) -> Column { Column { entries } }
+
+pub fn id(column: Size, index: Size) -> EntryId { EntryId { column, index } }
+
+pub fn limited(idle_limit: Length) -> Spacing { Spacing { idle_limit } }
+
+// Back-to-back talks of an hour each, from 9:00.
+pub fn talks(count: Size, height: Int) -> Column {
+  column(List.filled_by(count, at => entry(9h + 1h * at, 10h + 1h * at, height)))
+}
+
+pub fn two_days() -> List<Column> { [column([entry(9h, 10h, 30), entry(33h, 34h, 30)])] }
 
 // A generated entry, which follows the one before it after a wait. The numbers are small, so that
 // columns often share times and needs often tie.
@@ -36,6 +48,27 @@ pub fn columns_of(plan: Plan, step: Duration = 5m) -> List<Column> {
   }
 
   columns
+}
+
+// Returns a plan's columns, with every height multiplied by `unit`.
+pub fn magnified(plan: Plan, step: Duration, unit: Int) -> List<Column> {
+  var columns = columns_of(plan, step)
+  for edit track in columns {
+    for edit talk in track.entries { talk.height *= unit }
+  }
+
+  columns
+}
+
+// Here the lengths and times are as extreme as their types allow. Divide the heights if many have
+// to fit on one page.
+pub fn extreme_columns(tracks: [List<(Duration, u32)>], height_divisor: u32 = 1) -> List<Column> {
+  tracks.map(track => {
+    var points = track.sorted()
+    points.dedup_by(point => point.0)
+    pairs = List.filled_by(points.size / 2, at => (points[2 * at], points[2 * at + 1]))
+    column(pairs.map(((from, to)) => entry(from.0, to.0, from.1 / height_divisor)))
+  })
 }
 
 // Returns a busy timetable within the first 12 hours, which has few enough times to try every way

@@ -1,5 +1,9 @@
 import ./model
-import ./samples { Plan, SmallGap, SmallLimit, column, columns_of, entry }
+import ./readings { edges, expect_edges, hours_and_rows }
+import ./samples {
+  Plan, SmallGap, SmallLimit, column, columns_of, entry, extreme_columns, limited, magnified,
+  two_days,
+}
 
 test "simultaneous entries share their room, and successive ones add up" {
   left = column([entry(9h, 10h, 40), entry(10h, 11h, 10)])
@@ -80,25 +84,26 @@ test "a layout keeps the rules" (plan: Plan, min_gap: SmallGap, spare: u8) {
   columns = columns_of(plan)
   page_height = model.shortest_page(columns, min_gap) + spare
   layout = lay_out(columns, page_height, Spacing { min_gap })
-  var edges = List<(Duration, Int)>()
+  var points = List<(Duration, Int)>()
   for c, track in columns {
     for i, talk in track.entries {
       rectangle = layout.rectangles[c][i]
       expect rectangle.height >= talk.height
-      edges.push((talk.start, rectangle.y))
-      edges.push((talk.end, rectangle.y + rectangle.height))
+      points.push((talk.start, rectangle.y))
+      points.push((talk.end, rectangle.y + rectangle.height))
     }
   }
 
-  for (time, y) in edges {
-    for (other_time, other_y) in edges {
+  for (time, y) in points {
+    for (other_time, other_y) in points {
       if time == other_time { expect y == other_y }
       if time < other_time { expect other_y - y >= min_gap }
     }
   }
 
-  if not edges.is_empty() {
-    expect edges.map(edge => edge.1).min() == 0 and edges.map(edge => edge.1).max() == page_height
+  if not points.is_empty() {
+    expect points.map(point => point.1).min() == 0
+      and points.map(point => point.1).max() == page_height
   }
 }
 
@@ -106,28 +111,6 @@ test "the room that min_gap takes comes evenly out of the other stretches" {
   day = [column([entry(9h, 9h + 1m, 0), entry(9h + 1m, 10h + 1m, 0), entry(10h + 1m, 11h + 1m, 0)])]
   layout = lay_out(day, 120, Spacing { min_gap: 20 })
   expect layout.rectangles[0].map(rectangle => rectangle.height) == [20, 50, 50]
-}
-
-// Expects each start and end to be within `error` of its place in `exact`.
-fn expect_edges(layout: Layout, columns: [Column], exact: [F64], error: F64) {
-  times = model.times_in(columns)
-  y = Map.of_pairs(List.filled_by(times.size, at => (times[at], exact[at])))
-  for c, track in columns {
-    for i, talk in track.entries {
-      rectangle = layout.rectangles[c][i]
-      expect (F64(rectangle.y) - y[talk.start]).abs() <= error
-      expect (F64(rectangle.y + rectangle.height) - y[talk.end]).abs() <= error
-    }
-  }
-}
-
-fn magnified(plan: Plan, step: Duration, unit: Int) -> List<Column> {
-  var columns = columns_of(plan, step)
-  for edit track in columns {
-    for edit talk in track.entries { talk.height *= unit }
-  }
-
-  columns
 }
 
 test "the layout is the plain model's, rounded" (plan: Plan, min_gap: SmallGap, spare: u8) {
@@ -164,21 +147,11 @@ test "a proportional scale is used whenever it fits" (plan: Plan, per_minute: Sm
   }
 }
 
-// Here the lengths and times are as extreme as their types allow.
-fn extreme_columns(tracks: [List<(Duration, u32)>]) -> List<Column> {
-  tracks.map(track => {
-    var points = track.sorted()
-    points.dedup_by(point => point.0)
-    pairs = List.filled_by(points.size / 2, at => (points[2 * at], points[2 * at + 1]))
-    column(pairs.map(((from, to)) => entry(from.0, to.0, from.1 / 64)))
-  })
-}
-
 test "any page that's tall enough is filled exactly" (
   tracks: List<List<(Duration, u32)>>,
   spare: u32,
 ) {
-  columns = extreme_columns(tracks)
+  columns = extreme_columns(tracks, height_divisor: 64)
   [first, .., last] = model.times_in(columns) else return
   page_height = Length.of(min_height(columns) + spare / 2) else return
   layout = lay_out(columns, page_height)
@@ -298,20 +271,11 @@ test "the shortest page may be the tallest there is, or taller" {
   expect lay_out(just_fits, tallest, spacing) fails TooShort { needed: 0x1_ffff_fffe, .. }
 }
 
-fn limited(idle_limit: Length) -> Spacing { Spacing { idle_limit } }
-
-// The top and bottom of each entry, by column.
-fn Layout.edges(self) -> List<(Int, Int)> {
-  @rectangles.flat_map(boxes => boxes.map(box => (box.y, box.y + box.height)))
-}
-
-fn two_days() -> List<Column> { [column([entry(9h, 10h, 30), entry(33h, 34h, 30)])] }
-
 test "a night stops at the idle limit, and the marks and mappings follow" {
-  expect lay_out(two_days(), 300).edges() == [(0, 30), (270, 300)]
+  expect edges(lay_out(two_days(), 300)) == [(0, 30), (270, 300)]
 
   layout = lay_out(two_days(), 300, limited(20))
-  expect layout.edges() == [(0, 140), (160, 300)]
+  expect edges(layout) == [(0, 140), (160, 300)]
   expect layout.squeezed == [Stretch { start: 10h, end: 33h, top: 140, bottom: 160 }]
   expect layout.position_of(21h + 30m) == Position(150)
   expect layout.time_at(Position(150)) == 21h + 30m
@@ -322,35 +286,35 @@ test "a night stops at the idle limit, and the marks and mappings follow" {
 test "the idle limit comes before proportion" {
   day = [column([entry(9h, 10h, 60), entry(12h, 14h, 20)])]
   tight = lay_out(day, 300, limited(30))
-  expect tight.edges() == [(0, 90), (120, 300)]
+  expect edges(tight) == [(0, 90), (120, 300)]
   expect tight.squeezed == [Stretch { start: 10h, end: 12h, top: 90, bottom: 120 }]
 
   loose = lay_out(day, 300, limited(each(120, 500, 0xffff_ffff)))
-  expect loose.edges() == [(0, 60), (180, 300)] and loose.squeezed.is_empty()
+  expect edges(loose) == [(0, 60), (180, 300)] and loose.squeezed.is_empty()
 }
 
 test "the room that the limit frees goes to the most squeezed" {
   days = [column([entry(9h, 9h + 5m, 60), entry(9h + 5m, 10h + 5m, 20), entry(33h, 35h, 20)])]
-  expect lay_out(days, 260, limited(20)).edges() == [(0, 60), (60, 120), (140, 260)]
+  expect edges(lay_out(days, 260, limited(20))) == [(0, 60), (60, 120), (140, 260)]
 }
 
 test "each idle stretch is limited on its own" {
   days = [column([9h, 10h + 15m, 12h + 15m, 33h].map(start => entry(start, start + 1h, 20)))]
   layout = lay_out(days, 420, limited(40))
-  expect layout.edges() == [(0, 80), (100, 180), (220, 300), (340, 420)]
+  expect edges(layout) == [(0, 80), (100, 180), (220, 300), (340, 420)]
   expect layout.squeezed == [Stretch { start: 13h + 15m, end: 33h, top: 300, bottom: 340 }]
 }
 
 test "time that's idle in only one column isn't limited" {
   day = [column([entry(9h, 10h, 20), entry(12h, 13h, 20)]), column([entry(10h, 12h, 20)])]
   layout = lay_out(day, 200, limited(10))
-  expect layout.edges() == [(0, 50), (150, 200), (50, 150)] and layout == lay_out(day, 200)
+  expect edges(layout) == [(0, 50), (150, 200), (50, 150)] and layout == lay_out(day, 200)
 }
 
 test "the idle limit changes nothing on a tight page" {
   spacing = each(Spacing {}, limited(20))
   expect min_height(two_days(), spacing) == 61
-  expect lay_out(two_days(), 70, spacing).edges() == [(0, 30), (40, 70)]
+  expect edges(lay_out(two_days(), 70, spacing)) == [(0, 30), (40, 70)]
   expect lay_out(two_days(), 60, spacing) fails TooShort {
     page_height: 60,
     needed: 61,
@@ -363,18 +327,18 @@ test "the idle limit changes nothing on a tight page" {
 }
 
 test "an idle stretch keeps min_gap under a smaller limit" {
-  expect lay_out(two_days(), 301, limited(0)).edges() == [(0, 150), (151, 301)]
-  expect lay_out(two_days(), 61, limited(0)).edges() == [(0, 30), (31, 61)]
+  expect edges(lay_out(two_days(), 301, limited(0))) == [(0, 150), (151, 301)]
+  expect edges(lay_out(two_days(), 61, limited(0))) == [(0, 30), (31, 61)]
 
   spacing = Spacing { min_gap: 4, idle_limit: each(0, 3, 4) }
   expect min_height(two_days(), spacing) == 64
-  expect lay_out(two_days(), 300, spacing).edges() == [(0, 148), (152, 300)]
+  expect edges(lay_out(two_days(), 300, spacing)) == [(0, 148), (152, 300)]
 }
 
 test "a stretch that's rounded down to the limit hasn't passed it" {
   // The break's share is 20.4. Holding it at 20 would move the first entry's end from 20.4 to 20.5.
   day = [column([entry(9h, 10h, 0), entry(10h, 11h, 0), entry(12h, 14h, 0)])]
-  expect lay_out(day, 102, each(Spacing {}, limited(20))).edges() == [(0, 20), (20, 41), (61, 102)]
+  expect edges(lay_out(day, 102, each(Spacing {}, limited(20)))) == [(0, 20), (20, 41), (61, 102)]
 }
 
 test "no entries need no limit" {
@@ -432,7 +396,7 @@ test "any idle limit is kept on any page that's tall enough without it" (
   spare: u32,
   idle_limit: Length,
 ) {
-  columns = extreme_columns(tracks)
+  columns = extreme_columns(tracks, height_divisor: 64)
   [_, .., last] = model.times_in(columns) else return
   page_height = Length.of(min_height(columns) + spare / 2) else return
   layout = lay_out(columns, page_height, limited(idle_limit))
@@ -440,13 +404,9 @@ test "any idle limit is kept on any page that's tall enough without it" (
   expect layout.position_of(last) == Position(page_height)
 }
 
-fn hours_and_rows(layout: Layout, min_spacing: Length) -> List<(Int, Int)> {
-  layout.hour_marks(min_spacing).map(mark => (mark.time / 1h, mark.position.whole))
-}
-
 test "the afternoon isn't labeled with the morning's last hour" {
   layout = lay_out([column([entry(11h, 12h, 40), entry(13h, 14h, 40)])], 81)
-  expect hours_and_rows(layout, 14) == [(11, 0), (13, 41), (14, 81)]
+  expect hours_and_rows(layout.hour_marks(14)) == [(11, 0), (13, 41), (14, 81)]
 }
 
 test "an hour of the night labels neither the evening's end nor the morning's first talk" {
@@ -454,7 +414,7 @@ test "an hour of the night labels neither the evening's end nor the morning's fi
   layout = lay_out(days, 400, limited(20))
   expect marked_hours(layout, 14)
     == [10, 11, 12, 13, 14, 15, 16, 17, 34, 35, 36, 37, 38, 39, 40, 41]
-  expect hours_and_rows(layout, 14)[7..9] == [(17, 178), (34, 221)]
+  expect hours_and_rows(layout.hour_marks(14))[7..9] == [(17, 178), (34, 221)]
 }
 
 test "an hour before the night is left out if it's just above the morning's first talk" {
@@ -465,49 +425,49 @@ test "an hour before the night is left out if it's just above the morning's firs
 
   layout = lay_out(rooms, 82)
   expect layout.rectangles[0][1].y == 42
-  expect hours_and_rows(layout, 14) == [(16, 0), (34, 62)]
+  expect hours_and_rows(layout.hour_marks(14)) == [(16, 0), (34, 62)]
 }
 
 test "exactly the spacing is far enough from either end of a long stretch" {
   layout = lay_out([column([entry(16h, 17h, 30), entry(33h, 34h, 30)])], 132, limited(32))
   expect layout.squeezed == [Stretch { start: 17h, end: 33h, top: 50, bottom: 82 }]
-  expect hours_and_rows(layout, 16) == [(16, 0), (17, 50), (25, 66), (33, 82), (34, 132)]
-  expect hours_and_rows(layout, each(17, 32)) == [(16, 0), (17, 50), (33, 82), (34, 132)]
+  expect hours_and_rows(layout.hour_marks(16)) == [(16, 0), (17, 50), (25, 66), (33, 82), (34, 132)]
+  expect hours_and_rows(layout.hour_marks(each(17, 32))) == [(16, 0), (17, 50), (33, 82), (34, 132)]
   expect marked_hours(layout, 33) == [16, 33, 34]
   expect marked_hours(layout, 0) == List.filled_by(19, at => 16 + at)
 }
 
 test "a changeover isn't long, even if it's squeezed" {
   layout = lay_out([column([entry(10h + 5m, 10h + 55m, 40), entry(11h + 5m, 11h + 55m, 40)])], 81)
-  expect layout.squeezed.size == 1 and hours_and_rows(layout, 14) == [(11, 40)]
+  expect layout.squeezed.size == 1 and hours_and_rows(layout.hour_marks(14)) == [(11, 40)]
 }
 
 test "a stretch that's a microsecond short of an hour isn't long" {
   layout = lay_out([column([entry(11h, 12h, 40), entry(13h - 1us, 14h, 40)])], 81)
-  expect hours_and_rows(layout, 14) == [(11, 0), (12, 40), (14, 81)]
+  expect hours_and_rows(layout.hour_marks(14)) == [(11, 0), (12, 40), (14, 81)]
 }
 
 test "a lunch that has its share isn't long" {
   layout = lay_out([column([entry(11h, 12h + 30m, 20), entry(14h, 15h, 20)])], 96)
-  expect hours_and_rows(layout, 14) == [(11, 0), (12, 24), (13, 48), (14, 72), (15, 96)]
+  expect hours_and_rows(layout.hour_marks(14)) == [(11, 0), (12, 24), (13, 48), (14, 72), (15, 96)]
 }
 
 test "an hour at which an entry starts may be marked just above a long stretch's end" {
   layout = lay_out([column([9h, 33h, 57h].map(start => entry(start, start + 1h, 10)))], 32)
-  expect hours_and_rows(layout, 14) == [(9, 0), (57, 22)]
+  expect hours_and_rows(layout.hour_marks(14)) == [(9, 0), (57, 22)]
 }
 
 test "the hours of a mistaken year are skipped at once" {
   later = 17_756_520h
   days = [column([entry(9h, 10h, 30), entry(later + 9h, later + 10h, 30)])]
-  expect hours_and_rows(lay_out(days, 300, limited(20)), 14)
+  expect hours_and_rows(lay_out(days, 300, limited(20)).hour_marks(14))
     == [(9, 0), (10, 140), (17_756_529, 160), (17_756_530, 300)]
 }
 
 test "a page has no marks if its only hours are beside a long stretch" {
   layout = lay_out([column([entry(11h + 30m, 12h, 40), entry(13h + 15m, 13h + 45m, 40)])], 81)
   expect layout.hour_marks(14).is_empty()
-  expect hours_and_rows(layout, 0) == [(12, 40), (13, 40)]
+  expect hours_and_rows(layout.hour_marks(0)) == [(12, 40), (13, 40)]
 }
 
 test "a taller page can make an entry shorter" {
@@ -517,17 +477,17 @@ test "a taller page can make an entry shorter" {
     column([entry(10h, 11h + 30m, 60)]),
   ]
 
-  expect lay_out(columns, 101).edges()[2] == (41, 100)
-  expect lay_out(columns, 151).edges()[2..] == [(80, 100), (80, 151)]
+  expect edges(lay_out(columns, 101))[2] == (41, 100)
+  expect edges(lay_out(columns, 151))[2..] == [(80, 100), (80, 151)]
 }
 
 test "an overnight entry leaves its night unlimited, until it's split by day" {
   whole = lay_out(two_days() + [column([entry(9h, 34h, 20)])], 300, limited(20))
-  expect whole.edges() == [(0, 30), (270, 300), (0, 300)] and whole.squeezed.is_empty()
+  expect edges(whole) == [(0, 30), (270, 300), (0, 300)] and whole.squeezed.is_empty()
 
   by_day = column([entry(9h, 10h, 20), entry(33h, 34h, 20)])
   split = lay_out(two_days() + [by_day], 300, limited(20))
-  expect split.edges() == [(0, 140), (160, 300), (0, 140), (160, 300)]
+  expect edges(split) == [(0, 140), (160, 300), (0, 140), (160, 300)]
   expect split.squeezed == [Stretch { start: 10h, end: 33h, top: 140, bottom: 160 }]
 }
 
