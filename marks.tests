@@ -46,13 +46,14 @@ test "hour labels don't collide when they're drawn at their exact positions" {
     == [10, 12, 14, 16, 18, 20, 23]
 }
 
-test "a squeezed night doesn't crowd out the hour at which the day begins" {
+test "a night's hours don't crowd out the day's first, whether or not the night is squeezed" {
   scale = Axis([16h, 17h, 33h, 34h], [0, 50, 82, 132])
-  expect hours_and_rows(hour_marks(scale, [], Set(), 10))
+  squeezed = if each(false, true) { [scale.stretch(1)] } else { List<Stretch>() }
+  expect hours_and_rows(hour_marks(scale, squeezed, Set(), 10))
     == [(16, 0), (17, 50), (22, 60), (27, 70), (33, 82), (34, 132)]
 }
 
-test "an hour is left out only if a mark is too close to it" (
+test "with no long stretch, an hour is left out only if a mark is too close to it" (
   steps: List<(u8, u8)>,
   min_spacing: LabelHeight,
 ) {
