@@ -25,6 +25,49 @@ fn has_cuts(pages: [Page]) -> Bool {
   })
 }
 
+fn has_cuts_at_end(page: Page) -> Bool { page.all_pieces().any(piece => piece.continues_onto_next) }
+
+// Follows each entry from the first page that shows it until it ends.
+fn expect_nothing_lost(pages: [Page], columns: [Column]) {
+  var followed = 0
+  for c, track in columns {
+    for i, talk in track.entries {
+      var time = talk.start
+      var at = pages.find_where(page => page.pieces[c].any(piece => piece.entry == id(c, i)))
+        else panic("an entry is lost")
+      while time < talk.end {
+        piece = pages[at].pieces[c].first_where(piece => piece.entry == id(c, i))
+          else panic("a piece is lost")
+        expect time == piece.start < piece.end <= talk.end and piece.rectangle.height >= talk.height
+        expect piece.continues_from_previous == (time != talk.start)
+        expect piece.continues_onto_next == (piece.end != talk.end)
+        time = piece.end
+        at += 1
+        followed += 1
+      }
+    }
+  }
+
+  expect followed == pages.sum(page => page.all_pieces().size)
+}
+
+// A short day, with everything else that `lay_out_pages` takes.
+data Job { columns: List<Column>, page_height: Length, spacing: Spacing, named: List<Duration> }
+
+fn jobs(seed: u32) -> List<Job> {
+  var rng = random.new(seed)
+  List.filled_by(5, _ => Job {
+    columns: short_day(edit rng),
+    page_height: 6 + rng.below(20),
+    spacing: Spacing { min_gap: 1 + rng.below(3), column_gap: rng.below(3) },
+    named: List.filled_by(rng.below(4), _ => 30m * (rng.below(30) - 3)),
+  })
+}
+
+fn Job.pages(self) -> List<Page> { lay_out_pages(@columns, @page_height, @spacing, @named) }
+
+// ## Where pages break
+
 test "a timetable that fits has one page, the same as the one-page layout" {
   columns = [column([entry(9h, 10h, 60), entry(12h, 14h, 20)])]
   pages = lay_out_pages(columns, 300)
@@ -56,21 +99,6 @@ test "a page is added rather than an entry cut, and the columns keep their place
     == [[], [Rectangle { x: 208, y: 0, width: 200, height: 100 }], []]
 }
 
-test "staggered rooms are cut, and each piece names its entry" {
-  columns = [
-    column([entry(10h, 11h, 60), entry(9h, 10h, 60)]),
-    column([entry(9h + 30m, 10h + 30m, 60)]),
-  ]
-
-  pages = lay_out_pages(columns, 100)
-  expect spans(pages) == [(9h, 10h), (10h, 11h)]
-  expect pages.map(page => page.edges()) == [[(0, 100), (40, 100)], [(0, 100), (0, 60)]]
-  expect pages.map(page => page.shown()) == [
-    [(id(0, 1), 9h, 10h, false, false), (id(1, 0), 9h + 30m, 10h, false, true)],
-    [(id(0, 0), 10h, 11h, false, false), (id(1, 0), 10h, 10h + 30m, true, false)],
-  ]
-}
-
 test "named breaks give each day a page, and the night is on neither" {
   columns = [column([entry(9h, 10h, 30), entry(33h, 34h, 30)])]
   expect lay_out_pages(columns, 100).map(page => page.edges()) == [[(0, 30), (70, 100)]]
@@ -80,14 +108,14 @@ test "named breaks give each day a page, and the night is on neither" {
   expect pages.all(page => page.layout.squeezed.is_empty())
 }
 
-test "named breaks inside an entry cut it" {
-  pages = lay_out_pages([column([entry(9h, 11h, 70)])], 100, named_breaks: [9h + 30m, 10h + 15m])
-  expect pages.all(page => page.edges() == [(0, 100)])
-  expect pages.map(page => page.shown()) == [
-    [(id(0, 0), 9h, 9h + 30m, false, true)],
-    [(id(0, 0), 9h + 30m, 10h + 15m, true, true)],
-    [(id(0, 0), 10h + 15m, 11h, true, false)],
-  ]
+test "a few minutes past a named break can take a whole page" {
+  columns = [column([entry(9h, 17h, 100), entry(20h, 24h + 5m, 40)])]
+  at_midnight = lay_out_pages(columns, 400, named_breaks: [24h])
+  expect spans(at_midnight) == [(9h, 24h), (24h, 24h + 5m)]
+  expect at_midnight.map(page => page.edges()) == [[(0, 213), (293, 400)], [(0, 400)]]
+
+  at_four = lay_out_pages(columns, 400, named_breaks: [28h])
+  expect at_four.map(page => page.edges()) == [[(0, 212), (292, 400)]]
 }
 
 test "each part is evened out by itself, however full another part is" {
@@ -96,78 +124,6 @@ test "each part is evened out by itself, however full another part is" {
     == [(9h, 11h), (11h, 13h), (33h, 34h)]
   expect spans(lay_out_pages(columns, 120)) == [(9h, 12h), (12h, 13h), (33h, 34h)]
 }
-
-test "a page is only too short for one entry, or for the gap" {
-  columns = [column([entry(9h, 10h, 60), entry(10h, 11h, 120)]), column([entry(9h, 10h, 120)])]
-  expect lay_out_pages(columns, 100, Spacing { min_gap: each(1, 120) }) fails TooShort {
-    page_height: 100,
-    needed: 120,
-    chain: [
-      Link { start: 10h, end: 11h, height: 120, entry: some(EntryId { column: 0, index: 1 }) },
-    ],
-  }
-
-  expect spans(lay_out_pages(columns, 120)) == [(9h, 10h), (10h, 11h)]
-  expect lay_out_pages(columns, 120, Spacing { min_gap: 130 }, [
-    each(8h, 9h + 30m),
-  ]) fails TooShort {
-    page_height: 120,
-    needed: 130,
-    chain: [Link { start: 9h, end: 10h, height: 130, entry: none }],
-  }
-}
-
-test "of the tallest entries in a column, the one that's listed first is named" {
-  expect lay_out_pages([column([entry(10h, 11h, 9), entry(9h, 10h, 9)])], 8) fails TooShort {
-    chain: [Link { entry: some(EntryId { column: 0, index: 0 }), .. }],
-    ..,
-  }
-}
-
-test "a bad entry is refused before a short page, even if a break would part it from the other" {
-  columns = [column([entry(9h, 10h, 500), entry(9h + 30m, 11h, 20)])]
-  expect lay_out_pages(columns, 100, named_breaks: [9h + 30m]) fails BadEntry.overlap(
-    EntryId { column: 0, index: 0 },
-    EntryId { column: 0, index: 1 },
-  )
-}
-
-test "the idle limit applies on each page, and leaves the breaks where they were" {
-  columns = [column([entry(9h, 10h, 40), entry(12h, 13h, 40), entry(33h, 34h, 40)])]
-  unlimited = lay_out_pages(columns, 100)
-  expect spans(unlimited) == [(9h, 13h), (33h, 34h)]
-  expect unlimited.map(page => page.edges()) == [[(0, 40), (60, 100)], [(0, 100)]]
-
-  pages = lay_out_pages(columns, 100, Spacing { idle_limit: 10 })
-  expect spans(pages) == [(9h, 13h), (33h, 34h)]
-  expect pages.map(page => page.edges()) == [[(0, 45), (55, 100)], [(0, 100)]]
-  expect locate(pages, 10h + 36m) == Location { page: 0, position: Position(48) }
-}
-
-test "an idle limit doesn't change a refusal of several pages" {
-  columns = [column([entry(9h, 10h, 40), entry(33h, 34h, 40)])]
-  spacing = Spacing { min_gap: 50, idle_limit: each(0, 10, 500) }
-  expect lay_out_pages(columns, 49, spacing) fails TooShort {
-    page_height: 49,
-    needed: 50,
-    chain: [Link { start: 9h, end: 10h, height: 50, entry: none }],
-  }
-}
-
-// A short day, with everything else that `lay_out_pages` takes.
-data Job { columns: List<Column>, page_height: Length, spacing: Spacing, named: List<Duration> }
-
-fn jobs(seed: u32) -> List<Job> {
-  var rng = random.new(seed)
-  List.filled_by(5, _ => Job {
-    columns: short_day(edit rng),
-    page_height: 6 + rng.below(20),
-    spacing: Spacing { min_gap: 1 + rng.below(3), column_gap: rng.below(3) },
-    named: List.filled_by(rng.below(4), _ => 30m * (rng.below(30) - 3)),
-  })
-}
-
-fn Job.pages(self) -> List<Page> { lay_out_pages(@columns, @page_height, @spacing, @named) }
 
 test "the pages are the plain model's, each laid out as it would be alone" (seed: u32) {
   set_time_limit(120s)
@@ -183,41 +139,49 @@ test "the pages are the plain model's, each laid out as it would be alone" (seed
   }
 }
 
-test "an idle limit moves no break, and each page is laid out as it would be alone" (seed: u32) {
-  idle_limit: Length = each(0, 2, 5)
-  for job in jobs(seed) {
-    spacing = Spacing { ..job.spacing, idle_limit }
-    pages = Job { ..job, spacing }.pages()
-    expect pages.map(page => page.shown()) == job.pages().map(page => page.shown())
-    for page in pages {
-      contents = model.between(job.columns, page.start, page.end)
-      expect page.layout == lay_out(contents, job.page_height, spacing)
-    }
-  }
+// ## Cuts and pieces
+
+test "staggered rooms are cut, and each piece names its entry" {
+  columns = [
+    column([entry(10h, 11h, 60), entry(9h, 10h, 60)]),
+    column([entry(9h + 30m, 10h + 30m, 60)]),
+  ]
+
+  pages = lay_out_pages(columns, 100)
+  expect spans(pages) == [(9h, 10h), (10h, 11h)]
+  expect pages.map(page => page.edges()) == [[(0, 100), (40, 100)], [(0, 100), (0, 60)]]
+  expect pages.map(page => page.shown()) == [
+    [(id(0, 1), 9h, 10h, false, false), (id(1, 0), 9h + 30m, 10h, false, true)],
+    [(id(0, 0), 10h, 11h, false, false), (id(1, 0), 10h, 10h + 30m, true, false)],
+  ]
 }
 
-// Follows each entry from the first page that shows it until it ends.
-fn expect_nothing_lost(pages: [Page], columns: [Column]) {
-  var followed = 0
-  for c, track in columns {
-    for i, talk in track.entries {
-      var time = talk.start
-      var at = pages.find_where(page => page.pieces[c].any(piece => piece.entry == id(c, i)))
-        else panic("an entry is lost")
-      while time < talk.end {
-        piece = pages[at].pieces[c].first_where(piece => piece.entry == id(c, i))
-          else panic("a piece is lost")
-        expect time == piece.start < piece.end <= talk.end and piece.rectangle.height >= talk.height
-        expect piece.continues_from_previous == (time != talk.start)
-        expect piece.continues_onto_next == (piece.end != talk.end)
-        time = piece.end
-        at += 1
-        followed += 1
-      }
-    }
-  }
+test "named breaks inside an entry cut it" {
+  pages = lay_out_pages([column([entry(9h, 11h, 70)])], 100, named_breaks: [9h + 30m, 10h + 15m])
+  expect pages.all(page => page.edges() == [(0, 100)])
+  expect pages.map(page => page.shown()) == [
+    [(id(0, 0), 9h, 9h + 30m, false, true)],
+    [(id(0, 0), 9h + 30m, 10h + 15m, true, true)],
+    [(id(0, 0), 10h + 15m, 11h, true, false)],
+  ]
+}
 
-  expect followed == pages.sum(page => page.all_pieces().size)
+test "a page of 1 holds one stretch, so even an entry that needs no height is cut" {
+  columns = [column([entry(9h, 10h, 0), entry(11h, 12h, 0)]), column([entry(9h + 30m, 10h, 0)])]
+  pages = lay_out_pages(columns, 1)
+  expect spans(pages) == [(9h, 9h + 30m), (9h + 30m, 10h), (11h, 12h)]
+  expect pages.map(page => page.shown()) == [
+    [(id(0, 0), 9h, 9h + 30m, false, true)],
+    [(id(0, 0), 9h + 30m, 10h, true, false), (id(1, 0), 9h + 30m, 10h, false, false)],
+    [(id(0, 1), 11h, 12h, false, false)],
+  ]
+
+  expect pages.map(page => page.edges()) == [[(0, 1)], [(0, 1), (0, 1)], [(0, 1)]]
+  expect lay_out_pages(columns, 0) fails TooShort {
+    page_height: 0,
+    needed: 1,
+    chain: [Link { start: 9h, end: 9h + 30m, height: 1, entry: none }],
+  }
 }
 
 test "nothing is lost or shown twice" (seed: u32) {
@@ -262,7 +226,44 @@ test "no entry is cut, except at a named break, if they could all be kept whole"
   }
 }
 
-fn has_cuts_at_end(page: Page) -> Bool { page.all_pieces().any(piece => piece.continues_onto_next) }
+// ## Refusals
+
+test "a page is only too short for one entry, or for the gap" {
+  columns = [column([entry(9h, 10h, 60), entry(10h, 11h, 120)]), column([entry(9h, 10h, 120)])]
+  expect lay_out_pages(columns, 100, Spacing { min_gap: each(1, 120) }) fails TooShort {
+    page_height: 100,
+    needed: 120,
+    chain: [
+      Link { start: 10h, end: 11h, height: 120, entry: some(EntryId { column: 0, index: 1 }) },
+    ],
+  }
+
+  expect spans(lay_out_pages(columns, 120)) == [(9h, 10h), (10h, 11h)]
+  expect lay_out_pages(columns, 120, Spacing { min_gap: 130 }, [
+    each(8h, 9h + 30m),
+  ]) fails TooShort {
+    page_height: 120,
+    needed: 130,
+    chain: [Link { start: 9h, end: 10h, height: 130, entry: none }],
+  }
+}
+
+test "of the tallest entries in a column, the one that's listed first is named" {
+  expect lay_out_pages([column([entry(10h, 11h, 9), entry(9h, 10h, 9)])], 8) fails TooShort {
+    chain: [Link { entry: some(EntryId { column: 0, index: 0 }), .. }],
+    ..,
+  }
+}
+
+test "a bad entry is refused before a short page, even if a break would part it from the other" {
+  columns = [column([entry(9h, 10h, 500), entry(9h + 30m, 11h, 20)])]
+  expect lay_out_pages(columns, 100, named_breaks: [9h + 30m]) fails BadEntry.overlap(
+    EntryId { column: 0, index: 0 },
+    EntryId { column: 0, index: 1 },
+  )
+}
+
+// ## Locating a time
 
 test "a time that two pages share is found on the later one" {
   pages = lay_out_pages([talks(4, 40)], 120)
@@ -303,6 +304,45 @@ test "later times are found further on, and each comes back from where it's foun
   }
 }
 
+// ## The idle limit
+
+test "the idle limit applies on each page, and leaves the breaks where they were" {
+  columns = [column([entry(9h, 10h, 40), entry(12h, 13h, 40), entry(33h, 34h, 40)])]
+  unlimited = lay_out_pages(columns, 100)
+  expect spans(unlimited) == [(9h, 13h), (33h, 34h)]
+  expect unlimited.map(page => page.edges()) == [[(0, 40), (60, 100)], [(0, 100)]]
+
+  pages = lay_out_pages(columns, 100, Spacing { idle_limit: 10 })
+  expect spans(pages) == [(9h, 13h), (33h, 34h)]
+  expect pages.map(page => page.edges()) == [[(0, 45), (55, 100)], [(0, 100)]]
+  expect locate(pages, 10h + 36m) == Location { page: 0, position: Position(48) }
+}
+
+test "an idle limit doesn't change a refusal of several pages" {
+  columns = [column([entry(9h, 10h, 40), entry(33h, 34h, 40)])]
+  spacing = Spacing { min_gap: 50, idle_limit: each(0, 10, 500) }
+  expect lay_out_pages(columns, 49, spacing) fails TooShort {
+    page_height: 49,
+    needed: 50,
+    chain: [Link { start: 9h, end: 10h, height: 50, entry: none }],
+  }
+}
+
+test "an idle limit moves no break, and each page is laid out as it would be alone" (seed: u32) {
+  idle_limit: Length = each(0, 2, 5)
+  for job in jobs(seed) {
+    spacing = Spacing { ..job.spacing, idle_limit }
+    pages = Job { ..job, spacing }.pages()
+    expect pages.map(page => page.shown()) == job.pages().map(page => page.shown())
+    for page in pages {
+      contents = model.between(job.columns, page.start, page.end)
+      expect page.layout == lay_out(contents, job.page_height, spacing)
+    }
+  }
+}
+
+// ## Hour marks
+
 test "each page's hour marks go by its own long stretches" {
   pages = lay_out_pages([column([11h, 13h, 33h].map(start => entry(start, start + 1h, 40)))], 81)
   marked = pages.map(page => hours_and_rows(page.layout.hour_marks(14)))
@@ -314,16 +354,6 @@ test "for the hour marks, a piece starts at the break that cut it" {
   page = lay_out_pages(columns, 51, named_breaks: [17h])[1]
   expect page.edges() == [(0, 10), (11, 51)]
   expect page.layout.hour_marks(14).map(mark => mark.time) == [17h, 34h]
-}
-
-test "a few minutes past a named break can take a whole page" {
-  columns = [column([entry(9h, 17h, 100), entry(20h, 24h + 5m, 40)])]
-  at_midnight = lay_out_pages(columns, 400, named_breaks: [24h])
-  expect spans(at_midnight) == [(9h, 24h), (24h, 24h + 5m)]
-  expect at_midnight.map(page => page.edges()) == [[(0, 213), (293, 400)], [(0, 400)]]
-
-  at_four = lay_out_pages(columns, 400, named_breaks: [28h])
-  expect at_four.map(page => page.edges()) == [[(0, 212), (292, 400)]]
 }
 
 test "a page with no whole hour has no marks" {
@@ -344,22 +374,4 @@ test "a cut, a gap, an idle limit and the hour marks work together" {
   expect marked == [[(9, 0), (14, 55), (15, 105), (16, 155), (17, 205)], [(17, 0), (18, 205)]]
   expect locate(pages, 12h) is some(noon) and noon.page == 0 and noon.position.to_float() == 52.5
   expect locate(pages, 17h) == Location { page: 1, position: Position(0) }
-}
-
-test "a page of 1 holds one stretch, so even an entry that needs no height is cut" {
-  columns = [column([entry(9h, 10h, 0), entry(11h, 12h, 0)]), column([entry(9h + 30m, 10h, 0)])]
-  pages = lay_out_pages(columns, 1)
-  expect spans(pages) == [(9h, 9h + 30m), (9h + 30m, 10h), (11h, 12h)]
-  expect pages.map(page => page.shown()) == [
-    [(id(0, 0), 9h, 9h + 30m, false, true)],
-    [(id(0, 0), 9h + 30m, 10h, true, false), (id(1, 0), 9h + 30m, 10h, false, false)],
-    [(id(0, 1), 11h, 12h, false, false)],
-  ]
-
-  expect pages.map(page => page.edges()) == [[(0, 1)], [(0, 1), (0, 1)], [(0, 1)]]
-  expect lay_out_pages(columns, 0) fails TooShort {
-    page_height: 0,
-    needed: 1,
-    chain: [Link { start: 9h, end: 9h + 30m, height: 1, entry: none }],
-  }
 }
