@@ -1,4 +1,7 @@
 // Finds the stretches in which no column has an entry.
+//
+// Code only learns this from `find`, and calls its list `idle_after`. Claims say it with `is_idle`,
+// which goes by the caller's entries.
 
 part proofs/idle
 
@@ -7,7 +10,7 @@ import ./grid { Grid, Need, has_needs_for, is_called_for }
 
 // Returns, for each time but the last, whether it's idle from then until the next.
 pub fn find(grid: Grid) -> List<Bool> {
-  claim marks_unspanned(result, grid)
+  claim flags_unspanned(result, grid)
 
   // For each time, the index of the latest end of the entries that start then.
   var latest_ends = List.filled(grid.times.size, 0)
@@ -19,7 +22,7 @@ pub fn find(grid: Grid) -> List<Bool> {
     }
   }
 
-  var found = List<Bool>(), busy_until = 0
+  var idle_after = List<Bool>(), busy_until = 0
   for at in 0..grid.times.size - 1 {
     invariant every from in 0..at { latest_ends[from] <= busy_until }
     invariant busy_until == 0 or any from in 0..at { latest_ends[from] == busy_until }
@@ -28,10 +31,10 @@ pub fn find(grid: Grid) -> List<Bool> {
 
     // An entry spans this stretch just if one that has started by now ends later.
     prove (busy_until > at) == is_spanned(at, grid.needs)
-    found.push(busy_until <= at)
+    idle_after.push(busy_until <= at)
   }
 
-  found
+  idle_after
 }
 
 // Whether no entry has any of the time between these two.

@@ -7,7 +7,7 @@ part proofs/limits
 
 import ./entries { Column, Length }
 import ./grid { Grid, has_needs_for, is_boundary, is_called_for, lists_times }
-import ./idle { is_spanned, marks_unspanned }
+import ./idle { is_spanned, flags_unspanned }
 import ./positions { extent, fills, is_highest, meets }
 import ./proportion
 
@@ -25,22 +25,23 @@ pub fn apply(
   claim is_placing(result, grid, page_height) and unspanned_are_within(result, grid, limit)
   claim if unspanned_are_within(unlimited, grid, limit) { result == unlimited }
 
-  is_idle = idle.find(grid)
-  if not is_passed(unlimited, is_idle, limit) { return unlimited }
+  idle_after = idle.find(grid)
+  if not is_passed(unlimited, idle_after, limit) { return unlimited }
 
-  wishes = proportion.wishes(grid, page_height, reached(grid, is_idle, limit, page_height))
+  wishes = proportion.wishes(grid, page_height, reached(grid, idle_after, limit, page_height))
   settled = positions.settle(grid, highest, page_height, wishes)
-  trimmed = trim(settled, is_idle, limit)
-  proof trimming_keeps_needs(trimmed, settled, is_idle, grid, page_height, limit)
+  trimmed = trim(settled, idle_after, limit)
+  proof trimming_keeps_needs(trimmed, settled, idle_after, grid, page_height, limit)
   trimmed
 }
 
-fn is_passed(placed: [Int], is_idle: [Bool], limit: Length) -> Bool {
-  require is_idle.size == max(placed.size - 1, 0)
-  claim result == any at in 0..is_idle.size { is_idle[at] and placed[at + 1] - placed[at] > limit }
+fn is_passed(placed: [Int], idle_after: [Bool], limit: Length) -> Bool {
+  require idle_after.size == max(placed.size - 1, 0)
+  claim result
+    == any at in 0..idle_after.size { idle_after[at] and placed[at + 1] - placed[at] > limit }
 
-  for at in 0..is_idle.size {
-    if is_idle[at] and placed[at + 1] - placed[at] > limit { return true }
+  for at in 0..idle_after.size {
+    if idle_after[at] and placed[at + 1] - placed[at] > limit { return true }
   }
 
   false
@@ -48,13 +49,13 @@ fn is_passed(placed: [Int], is_idle: [Bool], limit: Length) -> Bool {
 
 // Floats can round the two ends of a stretch different ways. This gives whatever is over the limit
 // to the entries that start below it.
-fn trim(placed: [Int], is_idle: [Bool], limit: Length) -> List<Int> {
-  require is_idle.size == max(placed.size - 1, 0)
-  claim is_trimmed(result, placed, is_idle, limit, is_idle.size)
+fn trim(placed: [Int], idle_after: [Bool], limit: Length) -> List<Int> {
+  require idle_after.size == max(placed.size - 1, 0)
+  claim is_trimmed(result, placed, idle_after, limit, idle_after.size)
 
   var trimmed = copy placed
-  for at in 0..is_idle.size {
-    if is_idle[at] { trimmed[at + 1] = min(trimmed[at + 1], trimmed[at] + limit) }
+  for at in 0..idle_after.size {
+    if idle_after[at] { trimmed[at + 1] = min(trimmed[at + 1], trimmed[at] + limit) }
   }
 
   trimmed
@@ -62,11 +63,16 @@ fn trim(placed: [Int], is_idle: [Bool], limit: Length) -> List<Int> {
 
 // Returns the height of each idle stretch that reaches the limit by the time that the page is full,
 // under the index of its start.
-fn reached(grid: Grid, is_idle: [Bool], limit: Length, page_height: Length) -> Map<Size, Length> {
-  var stretches = List.filled_by(is_idle.size, at => at).filter(at => is_idle[at])
+fn reached(
+  grid: Grid,
+  idle_after: [Bool],
+  limit: Length,
+  page_height: Length,
+) -> Map<Size, Length> {
+  var stretches = List.filled_by(idle_after.size, at => at).filter(at => idle_after[at])
   stretches.sort_by_int(at => micros_of(grid, at))
   first = stretches.partition_point(at => {
-    not fits_at_scale(grid, is_idle, limit, micros_of(grid, at), page_height)
+    not fits_at_scale(grid, idle_after, limit, micros_of(grid, at), page_height)
   })
 
   Map.of(stretches[first..], at => (at, limit))
@@ -77,7 +83,7 @@ fn reached(grid: Grid, is_idle: [Bool], limit: Length, page_height: Length) -> M
 // `micros`, which keeps it whole.
 fn fits_at_scale(
   grid: Grid,
-  is_idle: [Bool],
+  idle_after: [Bool],
   limit: Length,
   micros: Int,
   page_height: Length,
@@ -87,7 +93,7 @@ fn fits_at_scale(
     var height = i128(need.height) * micros
     if need.entry is none {
       own = micros_of(grid, need.from)
-      height = max(height, i128(limit) * if is_idle[need.from] { min(own, micros) } else { own })
+      height = max(height, i128(limit) * if idle_after[need.from] { min(own, micros) } else { own })
     }
 
     depths[need.to] = max(depths[need.to], depths[need.from] + height)

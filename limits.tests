@@ -181,8 +181,8 @@ expect reached_in([column([entry(9h, 10h, 0)])], 1, 100) == []
 expect reached_in([], 1, 100) == []
 
 test "what's over the limit goes to the entries below" {
-  is_idle = [false, true, false, true, false]
-  expect trim([0, 30, 51, 90, 109, 200], is_idle, 20) == [0, 30, 50, 90, 109, 200]
+  idle_after = [false, true, false, true, false]
+  expect trim([0, 30, 51, 90, 109, 200], idle_after, 20) == [0, 30, 50, 90, 109, 200]
 }
 
 test "holding the stretches that reach the limit gives the plain model's positions, rounded" (

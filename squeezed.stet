@@ -13,10 +13,11 @@ pub fn find(grid: Grid, scale: Axis) -> List<Stretch> {
   claim lists_unspanned(result, grid, scale, grid.times.size - 1)
 
   var found = List<Stretch>()
-  for at, is_unused in idle.find(grid) {
+  idle_after = idle.find(grid)
+  for at in 0..idle_after.size {
     invariant lists_unspanned(found, grid, scale, at)
 
-    if is_unused and is_squeezed(scale.stretch(at), scale) { found.push(scale.stretch(at)) }
+    if idle_after[at] and is_squeezed(scale.stretch(at), scale) { found.push(scale.stretch(at)) }
   }
 
   found

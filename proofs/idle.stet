@@ -10,13 +10,14 @@ pub proof fn unspanned_is_idle(grid: Grid, columns: [Column], min_gap: Int) {
   }
 }
 
-// Whether there's a mark for each stretch, which says that no entry spans it.
-pub spec fn marks_unspanned(marks: [Bool], grid: Grid) -> Bool {
-  marks.size == max(grid.times.size - 1, 0)
-    and every at, mark in marks { mark == not is_spanned(at, grid.needs) }
+// Whether there's a flag for each stretch, which is true just if no entry spans it.
+pub spec fn flags_unspanned(idle_after: [Bool], grid: Grid) -> Bool {
+  idle_after.size == max(grid.times.size - 1, 0)
+    and every at, flag in idle_after { flag == not is_spanned(at, grid.needs) }
 }
 
-// Whether some entry's need spans the stretch that starts at this index.
+// Whether some entry's need spans the stretch that starts at this index. A stretch that's
+// *unspanned* is an idle one, as the grid sees it.
 pub spec fn is_spanned(at: Int, needs: [Need]) -> Bool {
   any need in needs { need.entry is not none and need.from <= at < need.to }
 }

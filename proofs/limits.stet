@@ -55,9 +55,15 @@ pub proof fn grid_and_columns_agree(
 }
 
 // Whether the idle stretches among the first `count` have been trimmed, and nothing else has moved.
-spec fn is_trimmed(trimmed: [Int], placed: [Int], is_idle: [Bool], limit: Int, count: Int) -> Bool {
+spec fn is_trimmed(
+  trimmed: [Int],
+  placed: [Int],
+  idle_after: [Bool],
+  limit: Int,
+  count: Int,
+) -> Bool {
   trimmed.size == placed.size and every at, position in trimmed {
-    if 0 < at <= count and is_idle.get(at - 1) == true {
+    if 0 < at <= count and idle_after.get(at - 1) == true {
       position == min(placed[at], trimmed[at - 1] + limit)
     } else {
       position == placed[at]
@@ -68,13 +74,13 @@ spec fn is_trimmed(trimmed: [Int], placed: [Int], is_idle: [Bool], limit: Int, c
 proof fn trimming_keeps_needs(
   trimmed: [Int],
   placed: [Int],
-  is_idle: [Bool],
+  idle_after: [Bool],
   grid: Grid,
   page_height: Int,
   limit: Length,
 ) {
-  require marks_unspanned(is_idle, grid) and can_be_kept(grid, limit)
+  require flags_unspanned(idle_after, grid) and can_be_kept(grid, limit)
   require is_placing(placed, grid, page_height)
-  require is_trimmed(trimmed, placed, is_idle, limit, is_idle.size)
+  require is_trimmed(trimmed, placed, idle_after, limit, idle_after.size)
   claim is_placing(trimmed, grid, page_height) and unspanned_are_within(trimmed, grid, limit)
 }

@@ -2,7 +2,7 @@
 
 part of squeezed
 
-pub proof fn unspanned_is_idle(
+pub proof fn find_suits_columns(
   found: [Stretch],
   grid: Grid,
   scale: Axis,

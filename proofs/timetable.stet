@@ -54,6 +54,6 @@ proof fn layout_suits_columns(
   }
 
   positions.needs_keep_gaps(grid, scale.positions, min_gap)
-  squeezed.unspanned_is_idle(layout.squeezed, grid, scale, columns, min_gap)
+  squeezed.find_suits_columns(layout.squeezed, grid, scale, columns, min_gap)
   shares.none_is_squeezed(layout.squeezed, columns, scale, page_height)
 }
