@@ -4,13 +4,12 @@
 // given time fits if it ends at or before some later one, which is called its reach.
 
 import ./grid { Grid }
+import ./idle
 
 // What the search needs to know about one of the grid's times.
 data Boundary {
   // How many entries a break here would cut.
   cuts: Int = 0,
-  // Whether no column has an entry between this time and the next.
-  is_idle: Bool = true,
   // The greatest height of the entries and the gap that start here.
   tallest: Int = 0,
 }
@@ -29,14 +28,15 @@ data Way { cost: Cost, from: Size }
 pub fn choose(grid: Grid, page_height: Int) -> List<Duration> {
   tallest = grid.needs.map(need => need.height).max() else return []
   boundaries = boundaries_of(grid)
+  idle_after = idle.find(grid)
   last = boundaries.size - 1
-  var ways = best_ways(grid, boundaries, page_height)
+  var ways = best_ways(grid, boundaries, idle_after, page_height)
 
   // The pages are evened out by finding the shortest page on which the cost is no greater.
   var too_short = tallest - 1, enough = page_height
   while enough - too_short > 1 {
     height = (too_short + enough) / 2
-    trial = best_ways(grid, boundaries, height)
+    trial = best_ways(grid, boundaries, idle_after, height)
     if trial[last].cost == ways[last].cost {
       ways = trial
       enough = height
@@ -59,38 +59,39 @@ pub fn choose(grid: Grid, page_height: Int) -> List<Duration> {
 
 fn boundaries_of(grid: Grid) -> List<Boundary> {
   var boundaries = List.filled(grid.times.size, Boundary {})
-  var starts = List.filled(grid.times.size, 0), ends = List.filled(grid.times.size, 0)
   for need in grid.needs {
     boundaries[need.from].tallest = max(boundaries[need.from].tallest, need.height)
+
+    // An entry is cut by a break at any time between its start and its end. This notes where the
+    // count changes, and the next loop adds up the changes.
     if need.entry is not none {
-      starts[need.from] += 1
-      ends[need.to] += 1
+      boundaries[need.from + 1].cuts += 1
+      boundaries[need.to].cuts -= 1
     }
   }
 
-  var running = 0
-  for at, edit boundary in boundaries {
-    boundary.cuts = running - ends[at]
-    running = boundary.cuts + starts[at]
-    boundary.is_idle = running == 0
-  }
-
+  for at in 1..boundaries.size { boundaries[at].cuts += boundaries[at - 1].cuts }
   boundaries
 }
 
 // Returns, for each time, the cheapest way to get to a break there. Of those that tie, it's the one
 // whose last page starts latest.
-fn best_ways(grid: Grid, boundaries: [Boundary], page_height: Int) -> List<Way> {
+fn best_ways(
+  grid: Grid,
+  boundaries: [Boundary],
+  idle_after: [Bool],
+  page_height: Int,
+) -> List<Way> {
   var ways: List<Way> = [Way { cost: Cost { cuts: 0, pages: 0 }, from: 0 }]
 
   // These are the times at which the last page could start. Each is later and costs more than the
   // one before, so the first is the best until its page is full, and only its reach is worked out.
   var starts = Deque<Size>.of([0])
-  var reach = reach_of(0, grid, boundaries, page_height)
+  var reach = reach_of(0, grid, boundaries, idle_after, page_height)
   for at in 1..boundaries.size {
     while reach < at {
       starts.pop_front()
-      reach = reach_of(starts[0], grid, boundaries, page_height)
+      reach = reach_of(starts[0], grid, boundaries, idle_after, page_height)
     }
 
     before = ways[starts[0]].cost
@@ -105,9 +106,15 @@ fn best_ways(grid: Grid, boundaries: [Boundary], page_height: Int) -> List<Way> 
 
 // Returns the index of the latest time at which a page can end, if it follows a break at `after`.
 // Like `positions.highest`, this puts each time as high as it can go.
-fn reach_of(after: Size, grid: Grid, boundaries: [Boundary], page_height: Int) -> Size {
+fn reach_of(
+  after: Size,
+  grid: Grid,
+  boundaries: [Boundary],
+  idle_after: [Bool],
+  page_height: Int,
+) -> Size {
   // Idle time at a break is on no page. It's never followed by more, as each time has an entry.
-  first = if boundaries[after].is_idle { after + 1 } else { after }
+  first = if idle_after[after] { after + 1 } else { after }
   var positions: List<Int> = [0]
   var next = grid.needs.partition_point(need => need.to <= first)
   for at in first..boundaries.size - 1 {
