@@ -220,7 +220,14 @@ pub spec fn Axis.has_point(self, time: Duration, y: Int) -> Bool {
 
 // Whether these stretches start and end at points of the axis, and run from the top down.
 pub spec fn Axis.has_stretches(self, stretches: [Stretch]) -> Bool {
-  (every stretch in stretches {
+  are_in_order(stretches) and every stretch in stretches {
     @has_point(stretch.start, stretch.top) and @has_point(stretch.end, stretch.bottom)
-  }) and every i in 1..stretches.size { stretches[i - 1].end <= stretches[i].start }
+  }
+}
+
+// Whether each stretch ends by the time that any later one starts.
+pub spec fn are_in_order(stretches: [Stretch]) -> Bool {
+  every j in 0..stretches.size {
+    every i in 0..j { stretches[i].end <= stretches[j].start }
+  }
 }

@@ -19,7 +19,7 @@ type Search {
   tops: read Set<Int>,
   min_spacing: Length,
 }
-  claim are_long_stretches(@long, @scale) and are_the_long_ones(@long, @squeezed)
+  claim @scale.has_stretches(@long) and are_the_long_ones(@long, @squeezed)
 
 // Where there isn't room for every hour, the boundary hours are placed first, which are those at
 // which an entry starts or ends. An hour that could be read as the time at one end of a lunch or a
@@ -39,7 +39,6 @@ pub fn hour_marks(
     and account_for_every_hour(result, scale, squeezed, min_spacing)
 
   proof positions_keep_order(scale)
-  proof stretches_keep_order(scale, squeezed)
   long = squeezed.filter(stretch => stretch.end - stretch.start >= 1h)
   search = Search { scale, squeezed, long, tops, min_spacing }
   boundary_marks = search.boundary_marks()

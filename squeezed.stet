@@ -2,7 +2,7 @@
 
 part proofs/squeezed
 
-import ./axis { Axis, Stretch }
+import ./axis { Axis, Stretch, are_in_order }
 import ./entries { Column }
 import ./grid { Grid, has_needs_for, is_called_for }
 import ./idle { is_idle, is_spanned }
@@ -38,7 +38,7 @@ fn is_squeezed(stretch: Stretch, scale: Axis) -> Bool {
 // Whether these are just the stretches between neighboring times that are idle in every column and
 // lack their share, from the top down.
 pub spec fn lists_squeezed(found: [Stretch], columns: [Column], scale: Axis) -> Bool {
-  is_in_order(found)
+  are_in_order(found)
     and (every stretch in found {
       any at in 0..scale.times.size - 1 { stretch == scale.stretch(at) }
     })
@@ -47,10 +47,6 @@ pub spec fn lists_squeezed(found: [Stretch], columns: [Column], scale: Axis) -> 
         == (is_idle(scale.times[at], scale.times[at + 1], columns)
           and lacks_share(scale.stretch(at), scale))
     }
-}
-
-spec fn is_in_order(stretches: [Stretch]) -> Bool {
-  every i in 1..stretches.size { stretches[i - 1].end <= stretches[i].start }
 }
 
 // Whether one more unit would still give a stretch no more of the axis's height than it has of the

@@ -48,28 +48,9 @@ spec fn is_between(
     and if following is some(below) { is_clear_of(mark, below, min_spacing) }
 }
 
-spec fn are_in_order(stretches: [Stretch]) -> Bool {
-  every j in 0..stretches.size {
-    every i in 0..j { stretches[i].bottom <= stretches[j].top }
-  }
-}
-
-spec fn are_long_stretches(long: [Stretch], scale: Axis) -> Bool {
-  are_in_order(long) and every stretch in long {
-    is_long(stretch) and scale.has_point(stretch.end, stretch.bottom)
-  }
-}
-
 spec fn are_the_long_ones(long: [Stretch], squeezed: [Stretch]) -> Bool {
-  (every stretch in long { squeezed.has(stretch) })
+  (every stretch in long { is_long(stretch) and squeezed.has(stretch) })
     and every stretch in squeezed { not is_long(stretch) or long.has(stretch) }
-}
-
-proof fn stretches_keep_order(scale: Axis, stretches: [Stretch]) {
-  require scale.has_stretches(stretches)
-  claim are_in_order(stretches)
-
-  if stretches.size > 1 { stretches_keep_order(scale, stretches[..stretches.size - 1]) }
 }
 
 proof fn positions_keep_order(scale: Axis) {

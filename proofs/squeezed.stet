@@ -21,7 +21,7 @@ pub proof fn find_suits_columns(
 // share.
 pub spec fn lists_unspanned(found: [Stretch], grid: Grid, scale: Axis, count: Int) -> Bool {
   (count <= 0 or count < scale.times.size)
-    and is_in_order(found)
+    and are_in_order(found)
     and (every stretch in found {
       any at in 0..count { stretch == scale.stretch(at) }
     })
