@@ -159,38 +159,6 @@ pub fn locate(pages: [Page], time: Duration) -> Location? {
   Location { page, position: try pages[page].layout.position_of(time) }
 }
 
-pub proof fn limit_moves_no_break(
-  columns: [Column],
-  page_height: Length,
-  spacing: Spacing,
-  named_breaks: [Duration],
-  idle_limit: Length?,
-) {
-  spec other = Spacing { ..spacing, idle_limit }
-  claim if lay_out_pages(columns, page_height, spacing, named_breaks) returns pages {
-    if lay_out_pages(columns, page_height, other, named_breaks) returns limited {
-      have_same_times(pages, limited)
-    }
-  }
-
-  if lay_out_pages(columns, page_height, spacing, named_breaks) returns pages {
-    if lay_out_pages(columns, page_height, other, named_breaks) returns limited {
-      portions_decide_times(
-        pages,
-        limited,
-        divide(columns, page_height, spacing.min_gap, named_breaks),
-        columns,
-      )
-    }
-  }
-}
-
-pub spec fn have_same_times(pages: [Page], others: [Page]) -> Bool {
-  others.size == pages.size and every at, page in pages {
-    others[at].start == page.start and others[at].end == page.end
-  }
-}
-
 // Whether each page ends by the time that any later one starts.
 pub spec fn are_in_order(pages: [Page]) -> Bool {
   every j in 0..pages.size {

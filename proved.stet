@@ -1,4 +1,8 @@
-// This file is only here for its proofs, and the package's users can't import it.
+// The promises to callers that follow from several claims or calls, grouped as in README.md.
+//
+// What one call promises is claimed at the top of its function, in timetable.stet or pages.stet. A
+// `require` here is usually one of those claims. Four more promises are in lemmas.stet, which says
+// why. This file is only here for its proofs, and the package's users can't import it.
 import ./chain { Link, TooShort, is_joined }
 import ./entries { Column, Length, is_well_formed }
 import ./grid { is_boundary }
@@ -8,67 +12,7 @@ import ./timetable {
   leave_nothing_out, left_edge, locate, time_at_rounds_up,
 }
 
-// Whether a position for each start and end gives every entry its height, and keeps every gap.
-pub spec fn leaves_room(place: Map<Duration, Int>, columns: [Column], min_gap: Int) -> Bool {
-  (every column in columns {
-    every entry in column.entries {
-      place.has(entry.start)
-        and place.has(entry.end)
-        and distance(place, entry.start, entry.end) >= entry.height
-    }
-  })
-    and every earlier, _ in place {
-      every later, _ in place {
-        earlier >= later or distance(place, earlier, later) >= min_gap
-      }
-    }
-}
-
-pub spec fn distance(place: Map<Duration, Int>, start: Duration, end: Duration) -> Int {
-  (place.get(end) else 0) - (place.get(start) else 0)
-}
-
-// When a page is called too short, no other way of placing the times could have fitted on it.
-pub proof fn nothing_else_fits(
-  refusal: TooShort,
-  columns: [Column],
-  min_gap: Int,
-  place: Map<Duration, Int>,
-) {
-  require refusal.is_justified(columns, min_gap) and refusal.page_height >= 0
-  require leaves_room(place, columns, min_gap)
-  claim refusal.chain.first() is some(first)
-    and refusal.chain.last() is some(last)
-    and place.has(first.start)
-    and place.has(last.end)
-    and distance(place, first.start, last.end) > refusal.page_height
-
-  heights_add_up(refusal.chain, place)
-}
-
-proof fn heights_add_up(chain: [Link], place: Map<Duration, Int>) {
-  require chain.size > 0 and is_joined(chain)
-  require every link in chain { distance(place, link.start, link.end) >= link.height }
-  claim distance(place, chain[0].start, chain[chain.size - 1].end) >= chain.sum(link => link.height)
-
-  if chain.size > 1 { heights_add_up(chain[..chain.size - 1], place) }
-}
-
-pub proof fn time_comes_back(layout: Layout, time: Duration) {
-  claim if layout.position_of(time) is some(position) { layout.time_at(position) == time }
-}
-
-pub proof fn lower_is_never_earlier(layout: Layout, above: Position, below: Position) {
-  require above <= below
-  claim if layout.time_at(above) is some(first) and layout.time_at(below) is some(second) {
-    first <= second
-  }
-
-  if layout.time_at(below) is some(second) {
-    time_at_rounds_up(layout, below, second)
-    time_at_rounds_up(layout, above, second)
-  }
-}
+// ## The layout
 
 // The rectangles agree with the mapping, so equal times are level in every column.
 pub proof fn edges_are_on_the_axis(
@@ -86,27 +30,19 @@ pub proof fn edges_are_on_the_axis(
   claim layout.position_of(entry.end) == Position(rectangle.y + rectangle.height)
 }
 
-pub proof fn nothing_is_covered(layout: Layout, columns: [Column], page_height: Int, c: Size) {
-  require layout.places(columns, page_height)
-    and c < columns.size
-    and is_well_formed(columns[c].entries)
-  claim every i, a in layout.rectangles[c] {
-    every j, b in layout.rectangles[c] { i == j or a.y + a.height <= b.y or b.y + b.height <= a.y }
-  }
-}
-
-// No entry covers one in another column, or even comes within the gap between columns.
-pub proof fn columns_stay_apart(
+// Different start and end times are at least the gap apart.
+pub proof fn gaps_are_kept(
   layout: Layout,
   columns: [Column],
-  column_gap: Length,
-  left: Size,
-  right: Size,
+  min_gap: Int,
+  earlier: Duration,
+  later: Duration,
 ) {
-  require are_side_by_side(layout.rectangles, columns, column_gap) and left < right < columns.size
-  claim every a in layout.rectangles[left] {
-    every b in layout.rectangles[right] { 0 <= a.x and a.x + a.width + column_gap <= b.x }
-  }
+  require layout.keeps_gaps(columns, min_gap)
+  require is_boundary(earlier, columns) and is_boundary(later, columns) and earlier < later
+  claim layout.position_of(earlier) is some(above)
+    and layout.position_of(later) is some(below)
+    and below.whole - above.whole >= min_gap
 }
 
 // The first start is at the page's top, the last end is at its bottom, and just the times between
@@ -135,6 +71,53 @@ pub proof fn page_is_filled(
   }
 }
 
+// No entry covers another in its own column.
+pub proof fn nothing_is_covered(layout: Layout, columns: [Column], page_height: Int, c: Size) {
+  require layout.places(columns, page_height)
+    and c < columns.size
+    and is_well_formed(columns[c].entries)
+  claim every i, a in layout.rectangles[c] {
+    every j, b in layout.rectangles[c] { i == j or a.y + a.height <= b.y or b.y + b.height <= a.y }
+  }
+}
+
+// No entry covers one in another column, or even comes within the gap between columns.
+pub proof fn columns_stay_apart(
+  layout: Layout,
+  columns: [Column],
+  column_gap: Length,
+  left: Size,
+  right: Size,
+) {
+  require are_side_by_side(layout.rectangles, columns, column_gap) and left < right < columns.size
+  claim every a in layout.rectangles[left] {
+    every b in layout.rectangles[right] { 0 <= a.x and a.x + a.width + column_gap <= b.x }
+  }
+}
+
+// ## Times and positions
+// See also `later_is_lower` and `time_at_rounds_up`, in lemmas.stet.
+
+// Going from a time to its position and back gives the same time.
+pub proof fn time_comes_back(layout: Layout, time: Duration) {
+  claim if layout.position_of(time) is some(position) { layout.time_at(position) == time }
+}
+
+// Going down the page never gives an earlier time.
+pub proof fn lower_is_never_earlier(layout: Layout, above: Position, below: Position) {
+  require above <= below
+  claim if layout.time_at(above) is some(first) and layout.time_at(below) is some(second) {
+    first <= second
+  }
+
+  if layout.time_at(below) is some(second) {
+    time_at_rounds_up(layout, below, second)
+    time_at_rounds_up(layout, above, second)
+  }
+}
+
+// ## Hour marks
+
 // Labels that are drawn at the marks' `whole` parts don't collide either.
 pub proof fn whole_parts_stay_apart(layout: Layout, min_spacing: Length) {
   spec marks = layout.hour_marks(min_spacing)
@@ -146,7 +129,8 @@ pub proof fn whole_parts_stay_apart(layout: Layout, min_spacing: Length) {
 }
 
 // A talk that follows a squeezed lunch or night has no label just above it, unless that's for an
-// hour at which one of the caller's entries starts.
+// hour at which one of the caller's entries starts. This says what's long in its own words, so that
+// a slip in the hour marks' specs can't change it.
 pub proof fn no_earlier_hour_labels_a_talk(
   layout: Layout,
   columns: [Column],
@@ -171,49 +155,55 @@ pub proof fn no_earlier_hour_labels_a_talk(
   }
 }
 
-pub proof fn gaps_are_kept(
-  layout: Layout,
+// ## Refusals of one page
+
+// When a page is called too short, no other way of placing the times could have fitted on it.
+pub proof fn nothing_else_fits(
+  refusal: TooShort,
   columns: [Column],
   min_gap: Int,
-  earlier: Duration,
-  later: Duration,
+  place: Map<Duration, Int>,
 ) {
-  require layout.keeps_gaps(columns, min_gap)
-  require is_boundary(earlier, columns) and is_boundary(later, columns) and earlier < later
-  claim layout.position_of(earlier) is some(above)
-    and layout.position_of(later) is some(below)
-    and below.whole - above.whole >= min_gap
+  require refusal.is_justified(columns, min_gap) and refusal.page_height >= 0
+  require leaves_room(place, columns, min_gap)
+  claim refusal.chain.first() is some(first)
+    and refusal.chain.last() is some(last)
+    and place.has(first.start)
+    and place.has(last.end)
+    and distance(place, first.start, last.end) > refusal.page_height
+
+  heights_add_up(refusal.chain, place)
 }
 
-// The idle limit holds between the rectangles that are drawn, whichever columns they're in.
-pub proof fn idle_time_is_limited(
-  layout: Layout,
-  columns: [Column],
-  page_height: Int,
-  spacing: Spacing,
-  limit: Length,
-) {
-  require layout.places(columns, page_height) and layout.keeps_idle_limit(columns, spacing)
-  require spacing.idle_limit == limit
-  claim every c, upper in columns {
-    every i, earlier in upper.entries {
-      every d, lower in columns {
-        every j, later in lower.entries {
-          above = layout.rectangles[c][i]
-          if earlier.end < later.start and is_idle(earlier.end, later.start, columns) {
-            layout.rectangles[d][j].y - (above.y + above.height) <= max(limit, spacing.min_gap)
-          }
-        }
+// Whether a position for each start and end gives every entry its height, and keeps every gap.
+pub spec fn leaves_room(place: Map<Duration, Int>, columns: [Column], min_gap: Int) -> Bool {
+  (every column in columns {
+    every entry in column.entries {
+      place.has(entry.start)
+        and place.has(entry.end)
+        and distance(place, entry.start, entry.end) >= entry.height
+    }
+  })
+    and every earlier, _ in place {
+      every later, _ in place {
+        earlier >= later or distance(place, earlier, later) >= min_gap
       }
     }
-  }
 }
 
-// `lay_out` succeeds on just the pages of this height or more, so a limit never stops it fitting.
-pub proof fn limit_needs_no_height(columns: [Column], spacing: Spacing, idle_limit: Length?) {
-  require every column in columns { is_well_formed(column.entries) }
-  claim min_height(columns, Spacing { ..spacing, idle_limit }) == min_height(columns, spacing)
+pub spec fn distance(place: Map<Duration, Int>, start: Duration, end: Duration) -> Int {
+  (place.get(end) else 0) - (place.get(start) else 0)
 }
+
+proof fn heights_add_up(chain: [Link], place: Map<Duration, Int>) {
+  require chain.size > 0 and is_joined(chain)
+  require every link in chain { distance(place, link.start, link.end) >= link.height }
+  claim distance(place, chain[0].start, chain[chain.size - 1].end) >= chain.sum(link => link.height)
+
+  if chain.size > 1 { heights_add_up(chain[..chain.size - 1], place) }
+}
+
+// ## Several pages
 
 // Either a piece ends its entry, or it says that it continues and the next page takes it up there.
 pub proof fn rest_is_on_next_page(pages: [Page], columns: [Column], at: Size, c: Size, k: Size) {
@@ -291,6 +281,7 @@ pub proof fn pieces_are_on_the_axis(
   }
 }
 
+// A later time is lower on the same page, or is on a later page.
 pub proof fn later_is_further_on(pages: [Page], earlier: Duration, later: Duration) {
   require are_in_order(pages) and earlier < later
   claim if locate(pages, earlier) is some(first) and locate(pages, later) is some(second) {
@@ -302,8 +293,42 @@ pub proof fn later_is_further_on(pages: [Page], earlier: Duration, later: Durati
   }
 }
 
+// Going from a time to its page and position and back gives the same time.
 pub proof fn located_time_comes_back(pages: [Page], time: Duration) {
   claim if locate(pages, time) is some(found) {
     pages[found.page].layout.time_at(found.position) == time
   }
+}
+
+// ## The idle limit
+// See also `unpassed_limit_moves_nothing` and `limit_moves_no_break`, in lemmas.stet.
+
+// The idle limit holds between the rectangles that are drawn, whichever columns they're in.
+pub proof fn idle_time_is_limited(
+  layout: Layout,
+  columns: [Column],
+  page_height: Int,
+  spacing: Spacing,
+  limit: Length,
+) {
+  require layout.places(columns, page_height) and layout.keeps_idle_limit(columns, spacing)
+  require spacing.idle_limit == limit
+  claim every c, upper in columns {
+    every i, earlier in upper.entries {
+      every d, lower in columns {
+        every j, later in lower.entries {
+          above = layout.rectangles[c][i]
+          if earlier.end < later.start and is_idle(earlier.end, later.start, columns) {
+            layout.rectangles[d][j].y - (above.y + above.height) <= max(limit, spacing.min_gap)
+          }
+        }
+      }
+    }
+  }
+}
+
+// `lay_out` succeeds on just the pages of this height or more, so a limit never stops it fitting.
+pub proof fn limit_needs_no_height(columns: [Column], spacing: Spacing, idle_limit: Length?) {
+  require every column in columns { is_well_formed(column.entries) }
+  claim min_height(columns, Spacing { ..spacing, idle_limit }) == min_height(columns, spacing)
 }

@@ -3,7 +3,7 @@
 
 pub module
 
-part pages, proofs/pages, proofs/timetable
+part lemmas, pages, proofs/pages, proofs/timetable
 
 import ./axis { Axis }
 import ./breaks
@@ -242,38 +242,6 @@ pub fn min_height(columns: [Column], spacing: Spacing = Spacing {}) -> Int fails
 
   entries.check_columns(columns)
   extent(positions.highest(Grid(columns, spacing.min_gap)))
-}
-
-pub proof fn later_is_lower(layout: Layout, earlier: Duration, later: Duration) {
-  require earlier < later
-  claim if layout.position_of(earlier) is some(above) and layout.position_of(later) is some(below) {
-    above < below
-  }
-
-  layout.axis.keeps_order(earlier, later)
-}
-
-// The time at a position is the earliest that isn't above it.
-pub proof fn time_at_rounds_up(layout: Layout, position: Position, time: Duration) {
-  claim if layout.time_at(position) is some(found) { layout.position_of(found) is not none }
-  claim if layout.time_at(position) is some(found) and layout.position_of(time) is some(place) {
-    (time >= found) == (place >= position)
-  }
-
-  layout.axis.rounds_up(position, time)
-}
-
-pub proof fn unpassed_limit_moves_nothing(
-  columns: [Column],
-  page_height: Length,
-  spacing: Spacing,
-) {
-  spec no_limit = Spacing { ..spacing, idle_limit: none }
-  claim if lay_out(columns, page_height, no_limit) returns unlimited {
-    if lay_out(columns, page_height, spacing) returns limited {
-      if unlimited.keeps_idle_limit(columns, spacing) { limited.axis == unlimited.axis }
-    }
-  }
 }
 
 // Whether every entry has a rectangle on the page, which is tall enough, and whose top and bottom
