@@ -1,4 +1,8 @@
 // Runs a timetable over several pages.
+//
+// A *portion* is all that lies between two breaks, in every column. It's a *part* if both are named
+// breaks, and is one page's contents once the other breaks have been chosen. A *piece* is as much
+// of one entry as is on one page.
 
 part of timetable
 
@@ -65,8 +69,13 @@ pub fn lay_out_pages(
     }
   }
 
+  // Each page shows just what `divide` gave it, which is why an idle limit can't move a break.
   claim if succeeds {
-    hold(result, divide(columns, page_height, spacing.min_gap, named_breaks), columns)
+    are_one_per_portion(
+      result,
+      divide(columns, page_height, spacing.min_gap, named_breaks),
+      columns,
+    )
   }
 
   entries.check_columns(columns)
@@ -87,10 +96,13 @@ fn divide(
 ) -> List<Portion> {
   proved require every column in columns { is_well_formed(column.entries) }
 
-  chosen = portions.cut(columns, named_breaks).flat_map(portion => {
-    breaks.choose(Grid(portion.contents(columns), min_gap), page_height)
+  // The first cut is at the named breaks, and gives the parts, each of which is broken on its own.
+  chosen = portions.cut(columns, named_breaks).flat_map(part => {
+    breaks.choose(Grid(part.contents(columns), min_gap), page_height)
   })
 
+  // The second is at every break, and gives a portion for each page. It starts from the whole
+  // timetable again, so that each portion's indexes are those of the caller's entries.
   portions.cut(columns, named_breaks + chosen)
 }
 
@@ -115,7 +127,7 @@ fn lay_out_page(
     List.filled_by(portion.indexes[column].size, at => {
       index = portion.indexes[column][at]
       whole = columns[column].entries[index]
-      shown = portion.piece_of(whole)
+      shown = portion.clip(whole)
       Piece {
         entry: EntryId { column, index },
         start: shown.start,

@@ -3,7 +3,8 @@
 import ./entries { Column, Entry, latest }
 import ./grid { is_rising }
 
-// What lies between two neighboring breaks.
+// What lies between two neighboring breaks. That's a part or a page, depending on which breaks the
+// timetable was cut at.
 pub data Portion {
   from: Duration,
   to: Duration,
@@ -68,13 +69,14 @@ fn indexes_between(bounds: [Duration], entries: [Entry]) -> List<List<Size>> {
 // Returns the portion as a timetable of its own, given the columns that it was cut from.
 pub fn Portion.contents(self, columns: [Column]) -> List<Column> {
   List.filled_by(columns.size, c => Column {
-    entries: @indexes[c].map(index => @piece_of(columns[c].entries[index])),
+    entries: @indexes[c].map(index => @clip(columns[c].entries[index])),
     width: columns[c].width,
   })
 }
 
-// Each piece repeats its entry's text, so it needs the full height.
-pub fn Portion.piece_of(self, entry: Entry) -> Entry {
+// Returns the entry with its times kept within the portion. It keeps its full height, since its
+// text is repeated on each page.
+pub fn Portion.clip(self, entry: Entry) -> Entry {
   Entry { start: max(entry.start, @from), end: min(entry.end, @to), height: entry.height }
 }
 

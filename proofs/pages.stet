@@ -76,12 +76,13 @@ spec fn Page.has_all_between(self, from: Duration, to: Duration, columns: [Colum
   }
 }
 
-// Whether there's a page for each portion, which has just that portion's time.
-spec fn hold(pages: [Page], divided: [Portion], columns: [Column]) -> Bool {
-  pages.size == divided.size and every at, page in pages { page.holds(divided[at], columns) }
+// Whether there's a page for each portion, in order, which shows just that portion.
+spec fn are_one_per_portion(pages: [Page], divided: [Portion], columns: [Column]) -> Bool {
+  pages.size == divided.size and every at, page in pages { page.shows_just(divided[at], columns) }
 }
 
-spec fn Page.holds(self, portion: Portion, columns: [Column]) -> Bool {
+// Whether the page shows all of the portion, and nothing outside it.
+spec fn Page.shows_just(self, portion: Portion, columns: [Column]) -> Bool {
   portion.from <= @start
     and @end <= portion.to
     and @shows(columns)
@@ -94,7 +95,8 @@ proof fn portions_decide_times(
   divided: [Portion],
   columns: [Column],
 ) {
-  require hold(pages, divided, columns) and hold(others, divided, columns)
+  require are_one_per_portion(pages, divided, columns)
+    and are_one_per_portion(others, divided, columns)
   claim have_same_times(pages, others)
 
   prove every at, page in pages {
@@ -107,7 +109,7 @@ proof fn portions_decide_times(
 
 // The other page has this one's first moment and its last.
 proof fn page_is_within(page: Page, other: Page, portion: Portion, columns: [Column]) {
-  require page.holds(portion, columns) and other.holds(portion, columns)
+  require page.shows_just(portion, columns) and other.shows_just(portion, columns)
   claim other.start <= page.start and page.end <= other.end
 
   prove every c, pieces in page.pieces {
