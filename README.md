@@ -1,7 +1,11 @@
 # timetable
-Lays out columns of timed entries on one shared time axis. The axis stretches where a short entry
-needs room for its text, and is squeezed where nothing happens. Simultaneous moments stay level. A
-long timetable can run over [several pages](#several-pages).
+This package lays out a timetable, such as a conference program, on a page of a given height. You
+give it columns of timed entries, and the height that each entry's text needs. It gives you a
+rectangle for each entry, and the hours to label. You measure the text and do the drawing.
+
+All the columns share one time axis, so simultaneous moments stay level. The axis stretches where a
+short entry needs room for its text, and is squeezed where nothing happens. A long timetable can run
+over [several pages](#several-pages).
 
     09:00  +------------------------+
            | Keynote: Time flies    |
@@ -18,65 +22,87 @@ That's the top of what demo/main.stet draws. Try it with 32 rows, and with too f
     tmp/demo 32
     tmp/demo 15
 
-## Using it
-Add this folder to your project with `stet add DIR local/timetable`. You measure the text and do
-the drawing, and the package says where everything goes.
+## Laying out a page
+Add this folder to your project with `stet add DIR local/timetable`. This program lays out two rooms
+on a page that's 355 tall, with a five-minute talk that needs more room than its length would give.
 
 ```stet
-import local/timetable { Column, Entry, Position, TooShort, lay_out }
+import local/timetable { Column, Entry, TooShort, lay_out }
 
 fn main() {
   talk = Entry { start: 9h, end: 9h + 5m, height: 60 }
   lunch = Entry { start: 12h, end: 14h, height: 20 }
   workshop = Entry { start: 9h, end: 10h, height: 40 }
-  columns = [Column { entries: [talk, lunch], width: 200 }, Column { entries: [workshop], width: 200 }]
+  hall = Column { entries: [talk, lunch], width: 200 }
+  studio = Column { entries: [workshop], width: 150 }
+  titles = [["Talk", "Lunch"], ["Workshop"]]
 
-  layout = lay_out(columns, 355) catch TooShort(refusal) {
+  layout = lay_out([hall, studio], 355) catch TooShort(refusal) {
     Console.print("{refusal}")  // This lists the entries and gaps that don't fit.
     return
   }
 
-  Console.print("{layout.rectangles[0].map(box => box.height)}")  // [60, 120]
-  Console.print("{layout.hour_marks().map(mark => mark.position.whole)}")  // [0, 115, 175, 235, 295, 355]
-  Console.print("{layout.squeezed.map(idle => (idle.top, idle.bottom))}")  // [(115, 235)]
-  if layout.position_of(13h) is some(now) { Console.print("{now.to_float()}") }  // 295
-  if layout.time_at(Position(12)) is some(time) { Console.print("{time - 9h}") }  // 60s
+  for c, boxes in layout.rectangles {
+    for i, box in boxes {
+      Console.print("{titles[c][i]} is at ({box.x}, {box.y}), {box.width} by {box.height}")
+    }
+  }
+
+  for mark in layout.hour_marks(min_spacing: 14) {
+    Console.print("{mark.time / 1h}:00 is at {mark.position.whole}")
+  }
 }
 ```
 
+    Talk is at (0, 0), 200 by 60
+    Lunch is at (0, 235), 200 by 120
+    Workshop is at (200, 0), 150 by 115
+    9:00 is at 0
+    10:00 is at 115
+    11:00 is at 175
+    12:00 is at 235
+    13:00 is at 295
+    14:00 is at 355
+
+### What you give
 A time is a `Duration` since a local midnight of your choice, so 9:00 on the second day is `33h`. A
 length is a whole number, from 0 to 2^32 - 1, of any unit. Round your measured heights up, and
-include any padding in them.
+include any padding in them. A column's entries may be in any order, and its `width` is 1 unless you
+give one.
 
-| Call | What it gives |
-|-|-|
-| `lay_out(columns, page_height, spacing)` | A `Layout` that fills the page. |
-| `min_height(columns, spacing)` | The height of the shortest page that would do. If that's over 2^32 - 1, none will. |
-| `layout.rectangles[c][i]` | The `x`, `y`, `width` and `height` of `columns[c].entries[i]`. |
-| `layout.squeezed` | Each stretch that's idle in every column and has less than its proportional share, as `start`, `end`, `top` and `bottom`. |
-| `layout.hour_marks(min_spacing)` | Each whole hour's `time` and `position`. Pass your labels' height to leave out those that would [collide or mislead](#labeling-the-hours). |
-| `layout.position_of(time)` | A `Position`, or none off the axis. Read its `whole` or `to_float()`, or compare it with `<`. |
-| `layout.time_at(Position(y))` | The time there, rounded up to a microsecond, or none off the axis. Round a pointer's `y` to a whole unit first. |
+`lay_out(columns, page_height, spacing)` also takes a spacing, which can be left out.
+`Spacing { min_gap: 4, column_gap: 8 }` keeps different start and end times at least 4 apart (1 by
+default), and columns 8 apart (0 by default). The spacing can also
+[limit idle stretches](#limiting-idle-stretches).
 
-`spacing` can be left out. `Spacing { min_gap: 4, column_gap: 8 }` keeps different start and end
-times at least 4 apart (1 by default), and columns 8 apart (0 by default). A column's `width` is 1
-unless you give one. The spacing can also [limit idle stretches](#limiting-idle-stretches).
+### What you get
+The `Layout` fills the page, with the first start at its top and the last end at its bottom.
+- `layout.rectangles[c][i]` has the `x`, `y`, `width` and `height` of `columns[c].entries[i]`.
+- `layout.squeezed` lists each stretch that's idle in every column, and is at least a unit short of
+  its proportional share of the page. Each has a `start`, an `end`, a `top` and a `bottom`.
+- `layout.hour_marks(min_spacing)` gives the `time` and `position` of each whole hour that you
+  should [label](#labeling-the-hours).
+- `layout.position_of(time)` gives a time's `Position`, or none if it's off the axis. Read its
+  `whole` or `to_float()`, or compare it with `<`.
+- `layout.time_at(Position(y))` gives the time there, rounded up to a microsecond, or none if it's
+  off the axis. Round a pointer's `y` to a whole unit first.
 
-`lay_out` fails in two ways:
-- `BadEntry` names an entry that doesn't end after it starts, or two that overlap in one column.
-- `TooShort` has the height that's `needed`, and a `chain` of entries and gaps, each starting when
-  the last one ends, that adds up to it.
-
-Spare room goes to the stretch with the least room per minute, then to the next, and so on. If a
-proportional scale fits, and keeps any idle limit, that's the result, rounded to whole units.
+Once every entry has its height, spare room goes to the stretch with the least room per minute, then
+to the next, and so on. If a proportional scale fits, and keeps any idle limit, that's the result,
+rounded to whole units.
 
 A taller page can make an entry shorter, because the room that it shared with its neighbors is
 divided differently. It still gets its measured height.
 
-100,000 random entries take about 0.2 s. At worst the time grows with the square of their number:
-5,000 that were arranged to be slow take 0.3 s, and 40,000 take 20 s. Without a `min_spacing`,
-`hour_marks` lists every hour however short the page is, which takes 200 MB for a thousand years. So
-pass one if the times come from outside.
+### When it fails
+`lay_out` fails in two ways, and looks for them in this order:
+- `BadEntry` names an entry that doesn't end after it starts, or two that overlap in one column.
+  Those aren't put side by side, since they'd be narrower than you measured them.
+- `TooShort` has the height that's `needed`, and a `chain` of entries and gaps, each starting when
+  the last one ends, that adds up to it. Where an entry ties with a gap, the chain names the entry.
+
+`min_height(columns, spacing)` gives the height of the shortest page that would do. If that's over
+2^32 - 1, no page will.
 
 ## Labeling the hours
 Give `hour_marks` your labels' height as its `min_spacing`. With no spacing, it lists every hour.
@@ -137,12 +163,6 @@ a night is 1 tall.
 The limit works on one page, and on each of several. It doesn't change `min_height`, the refusals or
 where pages break.
 
-When the limit is passed, the spare room is spent a second time. At worst that too takes time that
-grows with the square of the entries, even if the first time was quick, so a limit can make a layout
-a thousand times slower or more. Two columns of 20,000 back-to-back entries that slowly drift apart,
-and one more after a night, take 0.01 s on a very tight page with no limit, and 9 s with a limit
-of 0. If both times are slow, they add up to twice the worst case without a limit.
-
 ## Several pages
 `lay_out_pages` takes the same columns, page height and spacing, and returns a list of pages. Here
 two staggered rooms need more than a page of 100, and the second day is given a page of its own.
@@ -187,13 +207,18 @@ fn main() {
       0 to 100: Farewell
     10:30 is on pages[1], at 60
 
-| Call | What it gives |
-|-|-|
-| `lay_out_pages(columns, page_height, spacing, named_breaks)` | A list of `Page`s, none of them empty. The last two can be left out. |
-| `page.start`, `page.end` | The page's first start and last end, at its top and bottom. Idle time at a break is on no page. |
-| `page.pieces[c]` | What the page shows of `columns[c]`, in your order. Each `Piece` has its `rectangle`, your `entry`'s `column` and `index`, its own `start` and `end`, `continues_from_previous` and `continues_onto_next`. |
-| `page.layout` | The `Layout` that those pieces would have alone, for the page's `squeezed`, `hour_marks`, `position_of` and `time_at`. Its `rectangles` are numbered as `pieces` are, and not as your entries. |
-| `locate(pages, time)` | The index of a time's `page` and its `position` there, or none if it's on no page. A time that ends one page and starts the next is on the later one. |
+`lay_out_pages(columns, page_height, spacing, named_breaks)` never gives an empty `Page`, and its
+last two arguments can be left out.
+- `page.start` and `page.end` are the page's first start and last end, which are at its top and
+  bottom. Idle time at a break is on no page.
+- `page.pieces[c]` lists what the page shows of `columns[c]`, in your order. Each `Piece` has its
+  `rectangle`, your `entry`'s `column` and `index`, its own `start` and `end`,
+  `continues_from_previous` and `continues_onto_next`.
+- `page.layout` is the `Layout` that those pieces would have alone. Use it for the page's
+  `squeezed`, `hour_marks`, `position_of` and `time_at`. Its `rectangles` are numbered as `pieces`
+  are, and not as your entries.
+- `locate(pages, time)` gives the index of a time's `page` and its `position` there, or none if it's
+  on no page. A time that ends one page and starts the next is on the later one.
 
 An entry that runs across a break is cut there. Every piece gets the full measured height, so you
 can repeat the text in each.
@@ -212,20 +237,30 @@ So break at a quiet hour, such as 4:00.
 entry or than `min_gap`. The `chain` is then one link: the first of the tallest entries, or if
 `min_gap` is greater still, the gap between the first two start or end times.
 
-On pages of 780, 10,000 random entries in four columns take about 0.02 s, and a million take 2 s.
-But an entry has a piece on each page that it crosses, so the pieces, and with them time and memory,
-can grow with the square of the entries. 3,000 nested entries, each 780 tall and in its own column,
-make 9 million pieces, and take about 3 s and 2.8 GB. Every page also lists every column, so the
-same entries one after another still take 0.9 GB, though none is cut.
+## Time and memory
+Ordinary timetables are quick. 100,000 random entries take about 0.2 s on one page. On pages of 780,
+10,000 random entries in four columns take about 0.02 s, and a million take 2 s. But any call can
+run out of memory, and these cases are costly, so take care with input that comes from outside.
+- **A page can be slow.** At worst the time grows with the square of the entries. 5,000 that were
+  arranged to be slow take 0.3 s, and 40,000 take 20 s.
+- **An idle limit can make a layout a thousand times slower or more.** When the limit is passed, the
+  spare room is spent a second time, which can meet that worst case even if the first time was
+  quick. Two columns of 20,000 back-to-back entries that slowly drift apart, and one more after a
+  night, take 0.01 s on a very tight page with no limit, and 9 s with a limit of 0. If both times
+  are slow, they add up to twice the worst case without a limit.
+- **Without a `min_spacing`, `hour_marks` lists every hour,** however short the page is. That takes
+  200 MB for a thousand years, and one entry with a mistaken year is enough. So pass a spacing if
+  the times come from outside.
+- **Pieces can grow with the square of the entries,** and so can time and memory, since an entry has
+  a piece on each page that it crosses. 3,000 nested entries, each 780 tall and in its own column,
+  make 9 million pieces on pages of 780, and take about 3 s and 2.8 GB.
+- **Every page lists every column,** so those 3,000 entries still take 0.9 GB if they come one after
+  another and none is cut.
 
 ## What's proved
-These hold for any input, whenever the call gives an answer or a refusal. That `lay_out`,
-`lay_out_pages` and `min_height` always do, and never panic or hang, is only tested. Any call can
-run out of memory. The claims are in timetable.stet, pages.stet and proved.stet.
-
-The first four groups are about `lay_out`. Each page of `lay_out_pages` is meant to be just what
-`lay_out` gives for its pieces, but that's only tested, and so are its `min_gap`, its proportions
-and its `squeezed`. What's proved of those pages is under "Several pages" and "The idle limit".
+These hold for any input, whenever the call gives an answer or a refusal. The first four groups are
+about `lay_out`, and what's proved of `lay_out_pages` is in the last two. The claims are in
+timetable.stet, pages.stet, lemmas.stet and proved.stet.
 
 **The layout**
 - Every entry gets at least its measured height, and lies between the page's top and bottom.
@@ -282,8 +317,6 @@ and its `squeezed`. What's proved of those pages is under "Several pages" and "T
 - Otherwise, if there are entries, `TooShort` is the answer exactly when the page is shorter than
   the tallest of them or than `min_gap`. Its `needed` is the greater of those two, and its chain is
   one entry or gap of that height.
-- That the chosen breaks leave pages that fit isn't proved, but is checked on every call:
-  `lay_out_pages` would panic rather than return a page that's too full.
 
 **The idle limit**
 - No idle stretch is taller than the limit, or than `min_gap` if that's greater, on one page or on
@@ -292,16 +325,27 @@ and its `squeezed`. What's proved of those pages is under "Several pages" and "T
   number of pages, or the times at which they start and end.
 - In `lay_out`, a limit that no idle stretch would have passed moves nothing.
 
-## What else is only tested
-- Which breaks are chosen, and so that no entry is cut if all could have been kept whole. Timetables
-  with up to 13 start and end times are compared with a model that tries every way to break them.
-- How spare room is spent when a proportional scale doesn't fit or passes the idle limit, including
-  which idle stretches grow as far as the limit. That's worked out in floats, and the proofs above
-  hold whatever it proposes. Layouts of up to 24 entries are compared with a slow, plain model, and
-  two of 100,000 with known answers. Each edge has to be within half a unit of its exact place, or
-  0.6 on a page that's billions tall.
-- Which bad entry is named when there are several, and that a chain names an entry rather than a gap
-  that ties with it. For several pages, which entry or gap is named. That an idle limit doesn't
-  change what's named.
-- That the hours which `hour_marks` leaves out cost no time.
-- `to_float()`, the default sizes, and the wording of failures.
+## What's only tested
+**One page**
+- `lay_out` and `min_height` always give an answer or a refusal, and never panic or hang.
+- Spare room is spent as described when a proportional scale doesn't fit or passes the idle limit,
+  and the right idle stretches grow as far as the limit. That's worked out in floats, and the proofs
+  above hold whatever it proposes. Layouts of up to 24 entries are compared with a slow, plain
+  model, and two of 100,000 with known answers. Each edge has to be within half a unit of its exact
+  place, or 0.6 on a page that's billions tall.
+- The hours that `hour_marks` leaves out cost no time.
+
+**Several pages**
+- `lay_out_pages` always gives an answer or a refusal, and never panics or hangs.
+- The chosen breaks leave pages that fit. That's also checked on every call, since `lay_out_pages`
+  would panic rather than return a page that's too full.
+- The best breaks are chosen, so no entry is cut if all could have been kept whole. Timetables with
+  up to 13 start and end times are compared with a model that tries every way to break them.
+- Each page is just what `lay_out` gives for its pieces. So a page's `min_gap`, its proportions and
+  its `squeezed` are only tested too.
+
+**Details**
+- The tests check which bad entry is named when there are several, that a chain names an entry
+  rather than a gap that ties with it, and which entry or gap is named for several pages. They also
+  check that an idle limit doesn't change what's named.
+- They check `to_float()`, the default sizes, and the wording of failures.
