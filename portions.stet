@@ -51,8 +51,6 @@ fn indexes_between(bounds: [Duration], entries: [Entry]) -> List<List<Size>> {
 
   var lists = List.filled(bounds.size - 1, List<Size>())
   for index, entry in entries {
-    invariant lists.size == bounds.size - 1
-
     // Each list is right for the entries so far.
     invariant every at, list in lists {
       lists_between(list, entries[..index], bounds[at], bounds[at + 1])
