@@ -31,6 +31,7 @@ pub fn choose(grid: Grid, page_height: Int) -> List<Duration> {
   idle_after = idle.find(grid)
   last = boundaries.size - 1
   var ways = best_ways(grid, boundaries, idle_after, page_height)
+  if ways[last].cost.pages == 1 { return [] }
 
   // The pages are evened out by finding the shortest page on which the cost is no greater.
   var too_short = tallest - 1, enough = page_height
@@ -87,11 +88,14 @@ fn best_ways(
   // These are the times at which the last page could start. Each is later and costs more than the
   // one before, so the first is the best until its page is full, and only its reach is worked out.
   var starts = Deque<Size>.of([0])
-  var reach = reach_of(0, grid, boundaries, idle_after, page_height)
+  var reach = reach_of(0, grid, boundaries, page_height)
   for at in 1..boundaries.size {
     while reach < at {
       starts.pop_front()
-      reach = reach_of(starts[0], grid, boundaries, idle_after, page_height)
+
+      // Idle time at a break is on no page. It's never followed by more, as each time has an entry.
+      first = if idle_after[starts[0]] { starts[0] + 1 } else { starts[0] }
+      reach = reach_of(first, grid, boundaries, page_height)
     }
 
     before = ways[starts[0]].cost
@@ -104,17 +108,9 @@ fn best_ways(
   ways
 }
 
-// Returns the index of the latest time at which a page can end, if it follows a break at `after`.
+// Returns the index of the latest time at which a page can end, if it starts at `first`.
 // Like `positions.highest`, this puts each time as high as it can go.
-fn reach_of(
-  after: Size,
-  grid: Grid,
-  boundaries: [Boundary],
-  idle_after: [Bool],
-  page_height: Int,
-) -> Size {
-  // Idle time at a break is on no page. It's never followed by more, as each time has an entry.
-  first = if idle_after[after] { after + 1 } else { after }
+fn reach_of(first: Size, grid: Grid, boundaries: [Boundary], page_height: Int) -> Size {
   var positions: List<Int> = [0]
   var next = grid.needs.partition_point(need => need.to <= first)
   for at in first..boundaries.size - 1 {
